@@ -1,0 +1,129 @@
+// Orders, and what each of their lines really cost once coupons and delivery are shared out.
+import json { Json }
+import ./amounts { Cents, Quantity, share_out }
+
+pub data Buyer {
+  region: Text,
+  groups: List<Text> = [],  // What the buyer belonged to at the time, such as "students".
+}
+
+pub data Line {
+  id: Text,
+  product: Text,
+  category: Text,
+  pack_size: Quantity,
+  packs: Quantity,
+  price_cents: Cents,       // For one pack.
+  coupon_cents: Cents = 0,  // Off the whole line.
+}
+
+pub data Order {
+  id: Text,
+  buyer: Buyer,
+  placed_at: Moment,
+  lines: List<Line>,
+  coupon_cents: Cents = 0,  // Off the whole order's goods, on top of the lines' own coupons.
+  delivery_cents: Cents = 0,
+}
+
+Order is Json
+
+pub table OrderError | message: Str {
+  no_lines           | "it has no lines"
+  coupon_too_large   | "a coupon is worth more than the goods that it was used on"
+  too_large          | "its cents or units add up to more than a 64-bit number holds"
+}
+
+// One line of an order, with all that's needed to compare it with an offer.
+pub data Purchase {
+  buyer: Buyer,
+  bought_at: Moment,
+  product: Text,
+  category: Text,
+  units: Quantity,
+  order_units: Quantity,  // Of this product, on all of the order's lines.
+  cost: Cost,
+}
+
+// What a line cost, with its shares of the order's coupon and delivery charge.
+pub data Cost { shelf_cents: Cents, coupon_cents: Cents, delivery_cents: Cents }
+  where coupon_cents <= shelf_cents and delivery_cents <= Int.max_value() - shelf_cents
+
+pub fn Cost.goods_cents(self) -> Cents { @shelf_cents - @coupon_cents }
+
+pub fn Cost.paid_cents(self) -> Cents { @goods_cents() + @delivery_cents }
+
+// What the buyer was charged at the checkout.
+pub spec fn Order.charged_cents(self) -> Int {
+  @lines.sum(line => line.packs * line.price_cents - line.coupon_cents)
+    - @coupon_cents
+    + @delivery_cents
+}
+
+// Returns a purchase for each line, in the lines' order.
+pub fn Order.purchases(self) -> List<Purchase> fails OrderError {
+  claim if succeeds {
+    result.size == @lines.size
+      and result.sum(purchase => purchase.cost.paid_cents()) == @charged_cents()
+  }
+
+  costs = @line_costs()
+  order_units = @units_by_product()
+  List.filled_by(@lines.size, at => Purchase {
+    buyer: @buyer,
+    bought_at: @placed_at,
+    product: @lines[at].product,
+    category: @lines[at].category,
+    units: @lines[at].units(),
+    order_units: order_units[@lines[at].product],
+    cost: costs[at],
+  })
+}
+
+fn Order.line_costs(self) -> List<Cost> fails OrderError {
+  claim if succeeds {
+    result.size == @lines.size and result.sum(cost => cost.paid_cents()) == @charged_cents()
+  }
+
+  if @lines.is_empty() { fail :no_lines }
+  if @lines.sum(line => i128(line.shelf_cents())) + @delivery_cents > Int.max_value() {
+    fail :too_large
+  }
+
+  values: List<Int> = @lines.map(line => line.shelf_cents() - line.coupon_cents)
+  if values.any(value => value < 0) or @coupon_cents > values.sum() { fail :coupon_too_large }
+
+  coupons = share_out(@coupon_cents, values)
+  deliveries = share_out(@delivery_cents, values)
+  var costs = List<Cost>()
+  for at, line in @lines {
+    invariant costs.sum(cost => cost.paid_cents())
+      == values[..at].sum() - coupons[..at].sum() + deliveries[..at].sum()
+
+    costs.push(Cost {
+      shelf_cents: line.shelf_cents(),
+      coupon_cents: line.coupon_cents + coupons[at],
+      delivery_cents: deliveries[at],
+    })
+  }
+
+  costs
+}
+
+fn Order.units_by_product(self) -> Map<Text, Int> fails OrderError {
+  var totals = Map<Text, Int>()
+  for line in @lines {
+    edit total = totals.get_or_insert(line.product, 0)
+    total = total.checked_add(line.units()) else fail :too_large
+  }
+
+  totals
+}
+
+fn Line.units(self) -> Quantity fails OrderError {
+  @packs.checked_mul(@pack_size) else fail :too_large
+}
+
+fn Line.shelf_cents(self) -> Cents fails OrderError {
+  @packs.checked_mul(@price_cents) else fail :too_large
+}
