@@ -1,5 +1,6 @@
 // Ordinary values for tests to vary.
-import ./orders { Buyer, Line, Order }
+import ./offers { Offer, StockLevel }
+import ./orders { Buyer, Line, Order, Purchase }
 
 // Midnight, that many days after 1 January 2027.
 pub fn day(number: Int) -> Moment { Moment.from_seconds(1_798_761_600) + 24h * number }
@@ -11,4 +12,24 @@ pub fn sample_line() -> Line {
 
 pub fn sample_order() -> Order {
   Order { id: "A", buyer: Buyer { region: "north" }, placed_at: day(0), lines: [sample_line()] }
+}
+
+pub fn purchase_of(order: Order) -> Purchase { order.purchases()[0] }
+
+pub fn stock_on(day_number: Int, packs: Int) -> StockLevel {
+  StockLevel { at: day(day_number), packs }
+}
+
+// The same box as the sample line's, for $8 from day 2 on.
+pub fn sample_offer() -> Offer {
+  Offer {
+    id: "sale",
+    product: "tea",
+    seller: "rival",
+    pack_size: 6,
+    price_cents: 800,
+    delivery: :free,
+    starts_at: day(2),
+    stock: [stock_on(-100, 1000)],
+  }
 }

@@ -1,0 +1,114 @@
+// Advertised offers: who could use one, when it had stock, and what it would have cost.
+import json { Json }
+import ./amounts { Cents, Quantity }
+import ./orders { Buyer, Purchase }
+
+// One price on fixed terms. A change of price or terms is a new offer.
+pub data Offer {
+  id: Text,
+  product: Text,
+  seller: Text,
+  pack_size: Quantity,
+  price_cents: Cents,  // For one pack.
+  delivery: Delivery,
+  starts_at: Moment,
+  ends_at: Moment? = none,  // The first moment at which it's no longer advertised.
+  stock: StockHistory,
+  min_packs: Quantity = 1,
+  max_packs: Quantity? = none,
+  regions: List<Text>? = none,  // If given, the buyer has to be in one of them.
+  groups: List<Text>? = none,   // If given, the buyer has to belong to one of them.
+  labels: List<Text> = [],      // For the policy to exclude by, such as "clearance".
+}
+  where ends_at is not some(end) or starts_at < end, "has to end after it starts",
+    max_packs is not some(most) or min_packs <= most, "has a max_packs below its min_packs"
+
+Offer is Json
+
+pub type Delivery =
+  | free
+  | charged(Charge)
+  | as_ordered  // It would have come with the rest of the order, for the delivery that was paid.
+
+pub data Charge { cents: Cents, free_from_cents: Cents? = none }
+
+// Each level holds until the next one. Before the first, there's no stock.
+pub type StockHistory = List<StockLevel>
+  where every i in 1..it.size { it[i - 1].at < it[i].at }, "has to be in order of time"
+
+pub data StockLevel { at: Moment, packs: PacksInStock }
+pub type PacksInStock = Int where it >= 0
+
+pub fn Offer.serves_region_of(self, buyer: Buyer) -> Bool {
+  if @regions is some(regions) { regions.has(buyer.region) } else { true }
+}
+
+pub fn Offer.admits_group_of(self, buyer: Buyer) -> Bool {
+  if @groups is some(groups) { groups.any(group => buyer.groups.has(group)) } else { true }
+}
+
+// The fewest whole packs that hold this many units.
+pub fn Offer.packs_for(self, units: Quantity) -> Quantity {
+  claim (result - 1) * @pack_size < units <= result * @pack_size
+
+  units.ceil_div(@pack_size)
+}
+
+// Whether the offer was advertised at that moment, with at least that many packs in stock.
+pub spec fn Offer.could_supply(self, packs: Int, moment: Moment) -> Bool {
+  @starts_at <= moment
+    and (@ends_at is not some(end) or moment < end)
+    and any i in 0..@stock.size { @is_level_at(i, moment) and @stock[i].packs >= packs }
+}
+
+spec fn Offer.is_level_at(self, i: Int, moment: Moment) -> Bool {
+  0 <= i < @stock.size
+    and @stock[i].at <= moment
+    and (i + 1 == @stock.size or moment < @stock[i + 1].at)
+}
+
+// Returns the first moment, from `since` on, at which that many packs could have been bought.
+pub fn Offer.first_supply(self, packs: Quantity, since: Moment) -> Moment? {
+  claim if result is some(first) { since <= first and @could_supply(packs, first) }
+  claim every moment: Moment {
+    if since <= moment and @could_supply(packs, moment) {
+      result is some(first) and first <= moment
+    }
+  }
+
+  for i, level in @stock {
+    moment = max(level.at, max(since, @starts_at))
+    if @ends_at is some(end) and moment >= end { return none }
+    is_superseded = @stock.get(i + 1) is some(next) and next.at <= moment
+    if level.packs >= packs and not is_superseded { return moment }
+  }
+
+  none
+}
+
+// The price of the whole packs that would replace the purchase. It's an i128 so that one absurdly
+// dear offer just loses, and doesn't stop a claim from being decided.
+pub fn Offer.goods_cents(self, purchase: Purchase) -> i128 {
+  i128(@packs_for(purchase.units)) * @price_cents
+}
+
+pub fn Offer.delivery_cents(self, purchase: Purchase) -> Cents {
+  match @delivery {
+    :free => 0
+    :as_ordered => purchase.cost.delivery_cents
+    :charged(charge) => {
+      is_waived = charge.free_from_cents is some(least) and @goods_cents(purchase) >= least
+      if is_waived { 0 } else { charge.cents }
+    }
+  }
+}
+
+pub fn Offer.total_cents(self, purchase: Purchase) -> i128 {
+  @goods_cents(purchase) + @delivery_cents(purchase)
+}
+
+// Whether the offer is cheaper by its advertised price per unit, or by its delivered total.
+pub fn Offer.looks_cheaper(self, purchase: Purchase) -> Bool {
+  i128(@price_cents) * purchase.units < i128(purchase.cost.shelf_cents) * @pack_size
+    or @total_cents(purchase) < purchase.cost.paid_cents()
+}
