@@ -1,0 +1,41 @@
+// The store's promise: how long it lasts, and what it leaves out.
+import json { Json }
+import ./offers { Offer }
+import ./orders { Purchase }
+
+// A day is 24 hours, whatever the local clocks do.
+pub type Days = Int where it >= 0
+
+pub data Policy {
+  window_days: Days,                              // How long after a purchase a drop counts.
+  category_window_days: Map<Text, Days> = Map(),  // For categories that have their own window.
+  grace_days: Days = 0,                           // How long after the window a claim may be made.
+  excluded_products: List<Text> = [],
+  excluded_categories: List<Text> = [],
+  excluded_sellers: List<Text> = [],
+  excluded_labels: List<Text> = [],
+}
+
+Policy is Json
+
+pub fn Policy.window(self, purchase: Purchase) -> Duration {
+  24h * (@category_window_days.get(purchase.category) else @window_days)
+}
+
+pub fn Policy.window_has_closed(self, purchase: Purchase, moment: Moment) -> Bool {
+  moment - purchase.bought_at >= @window(purchase)
+}
+
+pub fn Policy.is_too_late_to_claim(self, purchase: Purchase, moment: Moment) -> Bool {
+  moment - purchase.bought_at >= @window(purchase) + 24h * @grace_days
+}
+
+pub fn Policy.excludes_goods(self, purchase: Purchase) -> Bool {
+  @excluded_products.has(purchase.product) or @excluded_categories.has(purchase.category)
+}
+
+pub fn Policy.excludes_seller(self, offer: Offer) -> Bool { @excluded_sellers.has(offer.seller) }
+
+pub fn Policy.excludes_label(self, offer: Offer) -> Bool {
+  offer.labels.any(label => @excluded_labels.has(label))
+}
