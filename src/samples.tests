@@ -1,6 +1,7 @@
 // Ordinary values for tests to vary.
 import ./offers { Offer, StockLevel }
 import ./orders { Buyer, Line, Order, Purchase }
+import ./policy { Policy }
 
 // Midnight, that many days after 1 January 2027.
 pub fn day(number: Int) -> Moment { Moment.from_seconds(1_798_761_600) + 24h * number }
@@ -31,5 +32,14 @@ pub fn sample_offer() -> Offer {
     delivery: :free,
     starts_at: day(2),
     stock: [stock_on(-100, 1000)],
+  }
+}
+
+pub fn sample_policy() -> Policy {
+  Policy {
+    window_days: 14,
+    grace_days: 7,
+    excluded_sellers: ["bazaar"],
+    excluded_labels: ["clearance"],
   }
 }

@@ -1,0 +1,61 @@
+import ./orders { Buyer, Order }
+import ./samples {
+  day, purchase_of, sample_line, sample_offer, sample_order, sample_policy, stock_on,
+}
+
+fn judge(
+  offer: Offer,
+  order: Order = sample_order(),
+  claimed_at: Moment = day(20),
+) -> List<Reason> {
+  policy = sample_policy()
+  purchase = purchase_of(order)
+  obstacles(Inquiry { policy, purchase, claimed_at }, offer)
+}
+
+test "the policy excludes sellers and labels" {
+  expect judge(Offer { ..sample_offer(), labels: ["new"] }) == []
+  expect judge(Offer { ..sample_offer(), labels: ["new", "clearance"] }) == [:excluded_label]
+  expect judge(Offer { ..sample_offer(), seller: "bazaar" }) == [:excluded_seller]
+}
+
+test "an offer has to be open to the buyer" {
+  offer = Offer { ..sample_offer(), regions: ["south", "west"], groups: ["staff", "students"] }
+  student = Order { ..sample_order(), buyer: Buyer { region: "west", groups: ["students"] } }
+  expect judge(offer, student) == []
+  expect judge(offer) == [:other_region, :not_in_group]
+  expect judge(Offer { ..offer, regions: [], groups: [] }, student)
+    == [:other_region, :not_in_group]
+}
+
+test "minimums and limits are in the offer's own packs" {
+  threes = Offer { ..sample_offer(), pack_size: 3 }
+  expect judge(Offer { ..threes, min_packs: 4, max_packs: 4 }) == []
+  expect judge(Offer { ..threes, min_packs: 5 }) == [:below_minimum]
+  expect judge(Offer { ..threes, max_packs: 3 }) == [:above_limit]
+}
+
+test "splitting a product over two lines doesn't get around a limit or a short stock" {
+  split = Order { ..sample_order(), lines: [sample_line(), sample_line()] }
+  expect judge(Offer { ..sample_offer(), max_packs: 2 }, split) == [:above_limit]
+  expect judge(Offer { ..sample_offer(), stock: [stock_on(0, 2)] }, split) == [:out_of_stock]
+  expect judge(Offer { ..sample_offer(), min_packs: 4 }, split) == []
+}
+
+test "an offer has to overlap the window, and begin by the time of the claim" {
+  early = Offer { ..sample_offer(), starts_at: day(-5) }
+  expect judge(Offer { ..early, ends_at: day(0) }) == [:ended_before_purchase]
+  expect judge(Offer { ..early, ends_at: day(0) + 1us }) == []
+  expect judge(Offer { ..sample_offer(), starts_at: day(14) - 1us }) == []
+  expect judge(Offer { ..sample_offer(), starts_at: day(14) }) == [:after_window]
+  expect judge(sample_offer(), claimed_at: day(2)) == []
+  expect judge(sample_offer(), claimed_at: day(2) - 1us) == [:after_claim]
+}
+
+test "the price, the stock and the window have to coincide" {
+  restocked = Offer { ..sample_offer(), stock: [stock_on(0, 9), stock_on(2, 1), stock_on(13, 2)] }
+  expect judge(restocked) == []
+  expect judge(restocked, claimed_at: day(12)) == [:out_of_stock]
+  expect judge(Offer { ..restocked, ends_at: day(13) }) == [:out_of_stock]
+  expect judge(Offer { ..sample_offer(), stock: [stock_on(14, 9)] }) == [:out_of_stock]
+}
