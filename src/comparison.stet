@@ -1,0 +1,66 @@
+// Finds the best of a product's offers for one purchase.
+import ./amounts { Cents, Quantity }
+import ./eligibility { Inquiry, counts, first_available, obstacles }
+import ./offers { Offer }
+
+// What the buyer could have done instead.
+pub data Comparison {
+  offer: Text,
+  seller: Text,
+  available_at: Moment,
+  packs: Quantity,
+  pack_size: Quantity,
+  goods_cents: Cents,
+  delivery_cents: Cents,
+  total_cents: Cents,
+}
+
+// Whether `best` is the cheapest offer that counts and beats what was paid, or none if none does.
+pub spec fn is_best(inquiry: Inquiry, offers: [Offer], best: Comparison?) -> Bool {
+  paid = inquiry.purchase.cost.paid_cents()
+  chosen = best else return none_counts_below(inquiry, offers, paid)
+  chosen.total_cents < paid
+    and none_counts_below(inquiry, offers, chosen.total_cents)
+    and any offer in offers {
+      counts(inquiry, offer)
+        and offer.id == chosen.offer
+        and offer.total_cents(inquiry.purchase) == chosen.total_cents
+    }
+}
+
+spec fn none_counts_below(inquiry: Inquiry, offers: [Offer], cents: Int) -> Bool {
+  every offer in offers {
+    if counts(inquiry, offer) { offer.total_cents(inquiry.purchase) >= cents }
+  }
+}
+
+// `offers` are those for the purchase's product. A tie goes to the earliest in the list.
+pub fn best_comparison(inquiry: Inquiry, offers: [Offer]) -> Comparison? {
+  claim is_best(inquiry, offers, result)
+
+  var best: Comparison? = none
+  for at, offer in offers {
+    invariant is_best(inquiry, offers[..at], best)
+
+    to_beat = best?.total_cents else inquiry.purchase.cost.paid_cents()
+    if offer.total_cents(inquiry.purchase) < to_beat and obstacles(inquiry, offer).is_empty() {
+      best = describe(inquiry, offer)
+    }
+  }
+
+  best
+}
+
+fn describe(inquiry: Inquiry, offer: Offer) -> Comparison {
+  purchase = inquiry.purchase
+  Comparison {
+    offer: offer.id,
+    seller: offer.seller,
+    available_at: first_available(inquiry, offer) else panic("an offer that counts was available"),
+    packs: offer.packs_for(purchase.units),
+    pack_size: offer.pack_size,
+    goods_cents: Int(offer.goods_cents(purchase)),
+    delivery_cents: offer.delivery_cents(purchase),
+    total_cents: Int(offer.total_cents(purchase)),
+  }
+}
