@@ -15,6 +15,10 @@ pub type Reason =
   | after_window
   | after_claim
   | out_of_stock
+  | pack_size
+  | coupons
+  | delivery
+  | beaten
 
 // What offers are judged against: one purchase, claimed at one moment, under one policy.
 pub data Inquiry { policy: read Policy, purchase: read Purchase, claimed_at: Moment }
