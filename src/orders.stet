@@ -29,6 +29,8 @@ pub data Order {
 Order is Json
 
 pub table OrderError | message: Str {
+  repeated_order     | "another order has the same id"
+  repeated_line      | "two of its lines have the same id"
   no_lines           | "it has no lines"
   coupon_too_large   | "a coupon is worth more than the goods that it was used on"
   too_large          | "its cents or units add up to more than a 64-bit number holds"
