@@ -1,6 +1,11 @@
-// The library's entry point. A ledger holds orders and what has been refunded on them.
+// The library's entry point. A ledger holds orders and their refunds, and settles claims on them.
 import ./amounts { Cents }
-import ./orders { Order, OrderError, Purchase }
+import ./comparison { Comparison, best_comparison, is_best }
+import ./eligibility { Inquiry }
+import ./history { History }
+import ./orders { Cost, Order, OrderError, Purchase }
+import ./policy { Policy }
+import ./rejections { Rejection, explain, explains_all }
 
 pub data LineId { order: Text, line: Text }
 
@@ -26,6 +31,18 @@ spec fn remembers(earlier: Map<LineId, Account>, later: Map<LineId, Account>) ->
 pub table RefundError | message: Str {
   unknown_line        | "there's no such line"
   more_than_paid      | "the line's refunds would exceed what was paid for it"
+}
+
+// Why a claim wasn't considered at all.
+pub type Refusal = unknown_line | excluded_goods | before_purchase | too_late
+
+pub data Decision {
+  refund_cents: Cents,  // What's due now.
+  already_refunded_cents: Cents,
+  paid_cents: Cents,
+  cost: Cost,
+  best: Comparison?,  // None if no offer that counts beats what was paid.
+  rejected: List<Rejection>,
 }
 
 pub fn Ledger.new() -> Ledger { Ledger { order_ids: Set(), accounts: Map() } }
@@ -56,6 +73,86 @@ pub fn Ledger.record_refund(edit self, id: LineId, cents: Cents) fails RefundErr
   edit account = @accounts.get(id) else fail :unknown_line
   if cents > account.unrefunded_cents() { fail :more_than_paid }
   account.refunded_cents += cents
+}
+
+// Decides a claim without recording its refund, as for a page that shows what could be claimed.
+pub fn Ledger.preview(
+  self,
+  id: LineId,
+  claimed_at: Moment,
+  policy: Policy,
+  history: History,
+) -> Decision fails Refusal {
+  claim succeeds == @accepts(id, claimed_at, policy)
+  claim if succeeds { @accounts[id].is_right(result, claimed_at, policy, history) }
+
+  account = @accounts.get(id) else fail :unknown_line
+  purchase = account.purchase
+  if policy.excludes_goods(purchase) { fail :excluded_goods }
+  if claimed_at < purchase.bought_at { fail :before_purchase }
+  if policy.is_too_late_to_claim(purchase, claimed_at) { fail :too_late }
+
+  inquiry = Inquiry { policy, purchase, claimed_at }
+  offers = history.offers_for(purchase.product)
+  best = best_comparison(inquiry, offers)
+  paid_cents = purchase.cost.paid_cents()
+  drop = if best is some(cheaper) { paid_cents - cheaper.total_cents } else { 0 }
+  Decision {
+    refund_cents: max(drop - account.refunded_cents, 0),
+    already_refunded_cents: account.refunded_cents,
+    paid_cents,
+    cost: purchase.cost,
+    rejected: explain(inquiry, offers, best),
+    best,
+  }
+}
+
+// Decides a claim and records its refund, which the caller then owes to the buyer.
+pub fn Ledger.settle(
+  edit self,
+  id: LineId,
+  claimed_at: Moment,
+  policy: Policy,
+  history: History,
+) -> Decision fails Refusal {
+  claim succeeds == (old self).accepts(id, claimed_at, policy)
+  claim if succeeds {
+    (old @accounts)[id].is_right(result, claimed_at, policy, history)
+  }
+
+  claim if succeeds {
+    adds_refund(old @accounts, @accounts, id, result.refund_cents)
+  }
+
+  claim if fails { identical(self, old self) }
+
+  decision = @preview(id, claimed_at, policy, history)
+  @accounts[id].refunded_cents += decision.refund_cents
+  decision
+}
+
+spec fn Ledger.accepts(self, id: LineId, claimed_at: Moment, policy: Policy) -> Bool {
+  @accounts.get(id) is some(account)
+    and not policy.excludes_goods(account.purchase)
+    and account.purchase.bought_at <= claimed_at
+    and not policy.is_too_late_to_claim(account.purchase, claimed_at)
+}
+
+// A decision is right if it leaves the buyer out of pocket by just the best offer's total, or pays
+// nothing if they're already out of pocket by no more than that.
+spec fn Account.is_right(
+  self,
+  decision: Decision,
+  claimed_at: Moment,
+  policy: Policy,
+  history: History,
+) -> Bool {
+  offers = history.offers_for(@purchase.product)
+  out_of_pocket = @unrefunded_cents()
+  is_best(Inquiry { policy, purchase: @purchase, claimed_at }, offers, decision.best)
+    and out_of_pocket - decision.refund_cents
+      == min(out_of_pocket, decision.best?.total_cents else out_of_pocket)
+    and explains_all(@purchase, offers, decision.best, decision.rejected)
 }
 
 // Whether one line's refunds grew by this much, and no other line changed.

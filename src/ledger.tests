@@ -1,4 +1,6 @@
-import ./samples { sample_line, sample_order }
+import ./offers { Offer }
+import ./orders { Line }
+import ./samples { day, sample_line, sample_offer, sample_order, sample_policy }
 
 const tea = LineId { order: "A", line: "1" }
 
@@ -35,4 +37,68 @@ test "an order that's refused can be corrected and sent again" {
   expect ledger.add_order(Order { ..sample_order(), coupon_cents: 9999 }) fails :coupon_too_large
   ledger.add_order(sample_order())
   expect ledger.accounts.keys() == [tea]
+}
+
+// Tea, which was bought at $10 a box, goes to $8, then $9, then $5, and is then given away.
+fn falling_prices() -> History {
+  History.new([(2, 800), (4, 900), (6, 500), (12, 0)].map(((start, price_cents)) => Offer {
+    ..sample_offer(),
+    id: "day {start}",
+    price_cents,
+    starts_at: day(start),
+    ends_at: day(start + 2),
+  }))
+}
+
+fn Ledger.refund_on(edit self, day_number: Int, id: LineId = tea) -> Cents {
+  @settle(id, day(day_number), sample_policy(), falling_prices()).refund_cents
+}
+
+test "repeated claims pay only the further drop" {
+  var ledger = ledger_with()
+  for (day_number, refund) in [(1, 0), (2, 400), (2, 0), (5, 0), (7, 600), (20, 1000), (20, 0)] {
+    expect ledger.refund_on(day_number) == refund
+  }
+
+  expect ledger.accounts[tea].refunded_cents == 2000
+}
+
+test "a claim that arrives out of order takes nothing back, and isn't paid again" {
+  var ledger = ledger_with()
+  expect ledger.refund_on(7) == 1000
+  expect ledger.refund_on(2) == 0
+  expect ledger.refund_on(7) == 0
+}
+
+test "earlier refunds and coupons come off what's due" {
+  var ledger = ledger_with(Order { ..sample_order(), coupon_cents: 100 })
+  ledger.record_refund(tea, 350)
+  expect ledger.refund_on(2) == 0
+  expect ledger.refund_on(7) == 550
+  expect ledger.refund_on(12) == 1000
+}
+
+test "each line has its own refunds" {
+  var ledger = ledger_with(Order {
+    ..sample_order(),
+    lines: [sample_line(), Line { ..sample_line(), id: "2" }],
+  })
+
+  expect ledger.refund_on(2) == 400
+  expect ledger.refund_on(2, LineId { ..tea, line: "2" }) == 400
+}
+
+test "a preview shows what settling would do" {
+  var ledger = ledger_with()
+  preview = ledger.preview(tea, day(7), sample_policy(), falling_prices())
+  expect ledger.settle(tea, day(7), sample_policy(), falling_prices()) == preview
+}
+
+test "a claim outside the promise is refused" {
+  var ledger = ledger_with()
+  no_food = Policy { ..sample_policy(), excluded_categories: ["food"] }
+  expect ledger.settle(tea, day(2), no_food, falling_prices()) fails Refusal.excluded_goods
+  expect ledger.refund_on(2, LineId { ..tea, order: "B" }) fails Refusal.unknown_line
+  expect ledger.refund_on(-1) fails Refusal.before_purchase
+  expect ledger.refund_on(21) fails Refusal.too_late
 }
