@@ -93,14 +93,10 @@ fn model_total(order: Order, offer: Offer, claim_day: Int) -> Int? {
   }
 }
 
-test "any run of claims is paid as the model says" (
-  pack_size: Few,
-  packs: Few,
-  coupon_cents: Small,
-  delivery_cents: Small,
-  drafts: List<Draft>,
-  claim_days: List<DayNumber>,
-) {
+data Basket { pack_size: Few, packs: Few, coupon_cents: Small, delivery_cents: Small }
+
+fn check_against_model(basket: Basket, drafts: [Draft], claim_days: [DayNumber]) {
+  Basket { pack_size, packs, coupon_cents, delivery_cents } = basket
   order = Order {
     ..sample_order(),
     buyer: Buyer { region: "north", groups: ["students"] },
@@ -133,6 +129,34 @@ test "any run of claims is paid as the model says" (
       rejection = decision.rejected.first_where(each => each.offer == offer.id) else continue
       is_price_alone = rejection.reasons is [:pack_size | :coupons | :delivery | :beaten]
       expect is_price_alone == (model_total(order, offer, claim_day) is not none)
+    }
+  }
+}
+
+test "any run of claims is paid as the model says" (
+  basket: Basket,
+  drafts: List<Draft>,
+  claim_days: List<DayNumber>,
+) {
+  check_against_model(basket, drafts, claim_days)
+}
+
+// Generated worlds seldom land exactly on a threshold, so this walks across each one.
+test "each threshold falls where the model says" {
+  basket = Basket { pack_size: 3, packs: 2, coupon_cents: 5, delivery_cents: 7 }
+  n = each(1..=6)
+  condition = each(
+    Condition.at_least(n),
+    :at_most(n),
+    :lasts(n),
+    :restock(n, 0, 3),
+    :restock(n, 3, 0),
+    :postage(9, 4 * n),
+  )
+  for pack_size in 1..=6 {
+    for start in -2..=8 {
+      draft = Draft { pack_size, price_cents: 4, start, conditions: [condition] }
+      check_against_model(basket, [draft], [-1, 0, 1, 2, 3, 4, 5, 6, 7, 8])
     }
   }
 }
