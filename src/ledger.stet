@@ -115,6 +115,7 @@ pub fn Ledger.settle(
   policy: Policy,
   history: History,
 ) -> Decision fails Refusal {
+  claim never panics
   claim succeeds == (old self).accepts(id, claimed_at, policy)
   claim if succeeds {
     (old @accounts)[id].is_right(result, claimed_at, policy, history)
