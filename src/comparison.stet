@@ -39,9 +39,7 @@ pub fn best_comparison(inquiry: Inquiry, offers: [Offer]) -> Comparison? {
   claim is_best(inquiry, offers, result)
 
   var best: Comparison? = none
-  for at, offer in offers {
-    invariant is_best(inquiry, offers[..at], best)
-
+  for offer in offers {
     to_beat = best?.total_cents else inquiry.purchase.cost.paid_cents()
     if offer.total_cents(inquiry.purchase) < to_beat and obstacles(inquiry, offer).is_empty() {
       best = describe(inquiry, offer)

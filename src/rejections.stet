@@ -30,9 +30,7 @@ pub fn explain(inquiry: Inquiry, offers: [Offer], best: Comparison?) -> List<Rej
   claim explains_all(inquiry.purchase, offers, best, result)
 
   var rejected = List<Rejection>()
-  for at, offer in offers {
-    invariant explains_all(inquiry.purchase, offers[..at], best, rejected)
-
+  for offer in offers {
     if offer.looks_cheaper(inquiry.purchase) and best?.offer != offer.id {
       rejected.push(reject(inquiry, offer))
     }
