@@ -14,3 +14,15 @@ SPEC.md is silent on these. Each has the answer that the program gives today.
 4. Total refunds on a line never exceed the cents paid for it.
 5. What an order's lines are said to have cost adds up to what the buyer paid, so no coupon is refunded as cash.
 6. Every cheaper-looking offer that wasn't used comes with a true reason.
+
+## Other rules
+- A window starts at the moment of purchase, and a day is 24 hours. A window, an offer and the time to claim each include their start and not their end.
+- An offer that has since ended or sold out still counts, if it was usable at any moment in the window up to the claim.
+- An offer has to cover the whole quantity. Offers aren't combined, and no extra packs are added to reach a minimum or free delivery.
+- An offer's delivery charge and its free-delivery threshold apply to the claimed line alone.
+- An order's coupon and delivery are shared by the lines' values after their own coupons. Odd cents go to the largest remainders, then to the earlier line. If every line is free, they share equally.
+- An offer looks cheaper if its price per unit is below the line's shelf price per unit, or its delivered total is below what was paid.
+- Of two equally cheap offers, the one listed first is the best.
+- Any recorded refund counts against later claims, even one for a return, and a return doesn't lower the quantity that's compared. Money is never taken back.
+- Ids and names match exactly, including case. An offer's empty list of regions or groups admits nobody.
+- An unknown JSON field, a repeated id, or an order whose cents or units don't fit in 64 bits is bad input.
