@@ -1,6 +1,8 @@
 import ./offers { Charge }
 import ./orders { Order }
-import ./samples { day, purchase_of, sample_offer, sample_order, sample_policy }
+import ./samples {
+  day, mixed_order, purchase_of, sample_offer, sample_order, sample_policy, stock_on,
+}
 
 fn best(offers: [Offer], order: Order = sample_order()) -> Comparison? {
   policy = sample_policy()
@@ -26,6 +28,20 @@ test "the best offer has the lowest delivered total of those that count" {
     goods_cents: 1350,
     delivery_cents: 100,
     total_cents: 1450,
+  }
+}
+
+test "a comparison has the line's own packs, and waits for stock for the whole order" {
+  offer = Offer { ..sample_offer(), stock: [stock_on(0, 5), stock_on(4, 6)] }
+  expect best([offer], mixed_order()) == Comparison {
+    offer: "sale",
+    seller: "rival",
+    available_at: day(4),
+    packs: 2,
+    pack_size: 6,
+    goods_cents: 1600,
+    delivery_cents: 0,
+    total_cents: 1600,
   }
 }
 

@@ -1,8 +1,9 @@
 import ./offers { Offer }
 import ./orders { Line }
-import ./samples { day, sample_line, sample_offer, sample_order, sample_policy }
+import ./samples { day, mixed_order, sample_line, sample_offer, sample_order, sample_policy }
 
 const tea = LineId { order: "A", line: "1" }
+const mug = LineId { order: "A", line: "2" }
 
 fn ledger_with(order: Order = sample_order()) -> Ledger {
   var ledger = Ledger.new()
@@ -86,6 +87,46 @@ test "each line has its own refunds" {
 
   expect ledger.refund_on(2) == 400
   expect ledger.refund_on(2, LineId { ..tea, line: "2" }) == 400
+}
+
+// From day 2, tea is $8 a box and a mug is $12.
+fn tea_and_mug_sale() -> History {
+  History.new([
+    sample_offer(),
+    Offer { ..sample_offer(), id: "mugs", product: "mug", pack_size: 1, price_cents: 1200 },
+  ])
+}
+
+test "each line is compared with the offers for its own product" {
+  ledger = ledger_with(mixed_order())
+  (line, offer, refund_cents) = each(("1", "sale", 400), ("2", "mugs", 300))
+  decision =
+    ledger.preview(LineId { order: "A", line }, day(2), sample_policy(), tea_and_mug_sale())
+  expect decision.best?.offer == offer
+  expect decision.refund_cents == refund_cents
+  expect decision.rejected == []
+}
+
+test "each line has its own category's window and exclusions" {
+  ledger = ledger_with(mixed_order())
+  history = tea_and_mug_sale()
+  brief = Policy { ..sample_policy(), category_window_days: Map.of_pairs([("kitchen", 2)]) }
+  expect ledger.preview(mug, day(8), brief, history).rejected[0].reasons == [:after_window]
+  expect ledger.preview(mug, day(9), brief, history) fails Refusal.too_late
+  expect ledger.preview(tea, day(9), brief, history).refund_cents == 400
+
+  no_food = Policy { ..sample_policy(), excluded_categories: ["food"] }
+  expect ledger.preview(tea, day(2), no_food, history) fails Refusal.excluded_goods
+  expect ledger.preview(mug, day(2), no_food, history).refund_cents == 300
+}
+
+test "each line's refunds stop at its own part of the order's charge" {
+  var ledger = ledger_with(Order { ..mixed_order(), coupon_cents: 600, delivery_cents: 120 })
+  for (line, paid_cents) in [("1", 1840), ("2", 1380), ("3", 2300)] {
+    id = LineId { order: "A", line }
+    ledger.record_refund(id, paid_cents)
+    expect ledger.record_refund(id, 1) fails :more_than_paid
+  }
 }
 
 test "a preview shows what settling would do" {

@@ -1,5 +1,5 @@
 import ./orders { Order }
-import ./samples { day, purchase_of, sample_offer, sample_order, stock_on }
+import ./samples { day, mixed_order, purchase_of, sample_offer, sample_order, stock_on }
 
 // What the offer asks for the sample order's 12 units, whose delivery cost $3.
 fn total(offer: Offer) -> i128 {
@@ -21,6 +21,11 @@ test "delivery is added, unless the goods reach the threshold for free delivery"
     delivery = Delivery.charged(Charge { ..charge, free_from_cents: threshold })
     expect total(Offer { ..sample_offer(), delivery }) == expected
   }
+}
+
+test "the order's other lines don't help a line to reach free delivery" {
+  delivery = Delivery.charged(Charge { cents: 499, free_from_cents: 1601 })
+  expect Offer { ..sample_offer(), delivery }.total_cents(purchase_of(mixed_order())) == 2099
 }
 
 test "unit prices are compared without rounding" {

@@ -15,6 +15,21 @@ pub fn sample_order() -> Order {
   Order { id: "A", buyer: Buyer { region: "north" }, placed_at: day(0), lines: [sample_line()] }
 }
 
+// The sample's tea, a $15 mug, and 20 more units of tea in one $25 box.
+pub fn mixed_order() -> Order {
+  mug = Line {
+    id: "2",
+    product: "mug",
+    category: "kitchen",
+    pack_size: 1,
+    packs: 1,
+    price_cents: 1500,
+  }
+
+  large_box = Line { ..sample_line(), id: "3", pack_size: 20, packs: 1, price_cents: 2500 }
+  Order { ..sample_order(), lines: [sample_line(), mug, large_box] }
+}
+
 pub fn purchase_of(order: Order) -> Purchase { order.purchases()[0] }
 
 pub fn stock_on(day_number: Int, packs: Int) -> StockLevel {
