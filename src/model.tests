@@ -1,17 +1,18 @@
 // Compares the ledger with a slow model of the spec, in small worlds where everything happens at
-// midnight. The model tries each day and counts out packs one at a time.
+// midnight. The model tries each day and counts out packs and odd cents one at a time.
 import ./history { History }
 import ./ledger { Ledger, LineId, Refusal }
 import ./offers { Charge, Delivery, Offer }
-import ./orders { Buyer, Line, Order }
+import ./orders { Buyer, Cost, Line, Order }
 import ./policy { Policy }
-import ./samples { day, sample_line, sample_offer, sample_order, sample_policy, stock_on }
+import ./samples { day, sample_offer, sample_order, sample_policy, stock_on }
 
 type DayNumber = Int where -2 <= it <= 8
 type Few = Int where 1 <= it <= 6
 type Small = Int where 0 <= it <= 40
 
 const window_days = 5
+const fresh_window_days = 2
 const grace_days = 3
 
 // An offer is drawn as a plain one with a few conditions, so that many of them count.
@@ -61,89 +62,211 @@ fn Draft.offer(self, id: Int) -> Offer {
   offer
 }
 
-// What the order's only line would have cost by this offer, or none if the buyer couldn't use it.
-fn model_total(order: Order, offer: Offer, claim_day: Int) -> Int? {
-  line = order.lines[0]
-  var packs = 0
-  while packs * offer.pack_size < line.packs * line.pack_size { packs += 1 }
+// An order is drawn in the same way. A plain line is tea, in the category of food.
+data Basket { first: Item, others: FewItems = [], coupon_cents: Small, delivery_cents: Small }
+data Item { pack_size: Few, packs: Few, variations: List<Variation> = [] }
+type FewItems = List<Item> where it.size <= 3
+type Variation = jam | fresh | gift_card | priced(Small) | coupon(Small)
 
-  if offer.product != "tea" or offer.seller == "bazaar" or offer.labels.has("clearance") {
-    return none
+fn Item.line(self, id: Int) -> Line {
+  var line = Line {
+    id: "{id}",
+    product: "tea",
+    category: "food",
+    pack_size: @pack_size,
+    packs: @packs,
+    price_cents: 40,
   }
 
-  if offer.regions is some(regions) and not regions.has("north") { return none }
-  if offer.groups is some(groups) and not groups.has("students") { return none }
-  if packs < offer.min_packs or packs > (offer.max_packs else packs) { return none }
-
-  var could_buy = false
-  for today in 0..min(window_days, claim_day + 1) {
-    has_ended = offer.ends_at is some(end) and end <= day(today)
-    stock = offer.stock.last_where(level => level.at <= day(today))?.packs else 0
-    if offer.starts_at <= day(today) and not has_ended and stock >= packs { could_buy = true }
+  for variation in @variations {
+    match variation {
+      :jam => line.product = "jam"
+      :fresh => line.category = "fresh"
+      :gift_card => line.category = "gift cards"
+      :priced(cents) => line.price_cents = cents
+      :coupon(cents) => line.coupon_cents = cents
+    }
   }
 
-  if not could_buy { return none }
-
-  goods = packs * offer.price_cents
-  match offer.delivery {
-    :free => goods
-    :as_ordered => goods + order.delivery_cents
-    :charged(charge) if charge.free_from_cents is some(least) and goods >= least => goods
-    :charged(charge) => goods + charge.cents
-  }
+  Line { ..line, coupon_cents: min(line.coupon_cents, line.packs * line.price_cents) }
 }
 
-data Basket { pack_size: Few, packs: Few, coupon_cents: Small, delivery_cents: Small }
-
-fn check_against_model(basket: Basket, drafts: [Draft], claim_days: [DayNumber]) {
-  Basket { pack_size, packs, coupon_cents, delivery_cents } = basket
-  order = Order {
+fn Basket.order(self) -> Order {
+  var lines: List<Line> = [@first.line(0)]
+  for at, item in @others { lines.push(item.line(at + 1)) }
+  Order {
     ..sample_order(),
     buyer: Buyer { region: "north", groups: ["students"] },
-    lines: [Line { ..sample_line(), pack_size, packs, price_cents: 40 }],
-    coupon_cents,
-    delivery_cents,
+    coupon_cents: min(@coupon_cents, lines.sum(model_value)),
+    delivery_cents: @delivery_cents,
+    lines,
+  }
+}
+
+fn model_value(line: Line) -> Int { line.packs * line.price_cents - line.coupon_cents }
+
+fn model_shares(amount: Int, lines: [Line]) -> List<Int> {
+  are_all_free = lines.all(line => model_value(line) == 0)
+  weights = lines.map(line => if are_all_free { 1 } else { model_value(line) })
+  var shares = weights.map(weight => amount * weight / weights.sum())
+  var remainders = weights.map(weight => amount * weight % weights.sum())
+  while shares.sum() < amount {
+    at = remainders.find(remainders.max() else 0) else panic("an order has a line")
+    shares[at] += 1
+    remainders[at] = 0
   }
 
+  shares
+}
+
+fn model_cost(order: Order, at: Int) -> Cost {
+  line = order.lines[at]
+  Cost {
+    shelf_cents: line.packs * line.price_cents,
+    coupon_cents: line.coupon_cents + model_shares(order.coupon_cents, order.lines)[at],
+    delivery_cents: model_shares(order.delivery_cents, order.lines)[at],
+  }
+}
+
+// One line of an order, as the model sees it.
+data Model { line: Line, order_units: Int, cost: Cost, refunded_cents: Int = 0 }
+
+fn Model.new(order: Order, at: Int) -> Model {
+  line = order.lines[at]
+  alike = order.lines.filter(other => other.product == line.product)
+  order_units = alike.sum(other => other.packs * other.pack_size)
+  Model { line, order_units, cost: model_cost(order, at) }
+}
+
+fn Model.paid(self) -> Int {
+  @cost.shelf_cents - @cost.coupon_cents + @cost.delivery_cents
+}
+
+fn Model.window(self) -> Int {
+  if @line.category == "fresh" { fresh_window_days } else { window_days }
+}
+
+fn Model.refusal(self, claim_day: Int) -> Refusal? {
+  if @line.category == "gift cards" { return :excluded_goods }
+  if claim_day < 0 { return :before_purchase }
+  if claim_day >= @window() + grace_days { return :too_late }
+  none
+}
+
+fn count_packs(offer: Offer, units: Int) -> Int {
+  var packs = 0
+  while packs * offer.pack_size < units { packs += 1 }
+  packs
+}
+
+fn Model.packs(self, offer: Offer) -> Int { count_packs(offer, @line.packs * @line.pack_size) }
+
+fn Model.goods(self, offer: Offer) -> Int { @packs(offer) * offer.price_cents }
+
+fn Model.delivery(self, offer: Offer) -> Int {
+  match offer.delivery {
+    :free => 0
+    :as_ordered => @cost.delivery_cents
+    :charged(charge) if charge.free_from_cents is some(least) and @goods(offer) >= least => 0
+    :charged(charge) => charge.cents
+  }
+}
+
+fn Model.total(self, offer: Offer) -> Int { @goods(offer) + @delivery(offer) }
+
+fn Model.could_use(self, offer: Offer, claim_day: Int) -> Bool {
+  packs = count_packs(offer, @order_units)
+  if offer.product != @line.product or offer.seller == "bazaar" or offer.labels.has("clearance") {
+    return false
+  }
+
+  if offer.regions is some(regions) and not regions.has("north") { return false }
+  if offer.groups is some(groups) and not groups.has("students") { return false }
+  if packs < offer.min_packs or packs > (offer.max_packs else packs) { return false }
+
+  for today in 0..min(@window(), claim_day + 1) {
+    has_ended = offer.ends_at is some(end) and end <= day(today)
+    stock = offer.stock.last_where(level => level.at <= day(today))?.packs else 0
+    if offer.starts_at <= day(today) and not has_ended and stock >= packs { return true }
+  }
+
+  false
+}
+
+// A step names its line by a number, which wraps around the order's lines.
+type LineNumber = Int where 0 <= it <= 3
+type Step = settle(LineNumber, on: DayNumber) | refund(LineNumber, cents: Small)
+
+fn check_against_model(basket: Basket, drafts: [Draft], steps: [Step]) {
+  order = basket.order()
   offers = List.filled_by(drafts.size, at => drafts[at].offer(at))
   history = History.new(offers)
-  policy = Policy { ..sample_policy(), window_days, grace_days }
-  id = LineId { order: "A", line: "1" }
-  var ledger = Ledger.new(), out_of_pocket = packs * 40 - coupon_cents + delivery_cents
+  policy = Policy {
+    ..sample_policy(),
+    window_days,
+    category_window_days: Map.of_pairs([("fresh", fresh_window_days)]),
+    grace_days,
+    excluded_categories: ["gift cards"],
+  }
+
+  var ledger = Ledger.new(), models = List.filled_by(order.lines.size, at => Model.new(order, at))
   ledger.add_order(order)
 
-  for claim_day in claim_days {
-    if not (0 <= claim_day < window_days + grace_days) {
-      expect ledger.settle(id, day(claim_day), policy, history) fails :before_purchase | :too_late
-      continue
+  for step in steps {
+    at = match step {
+      :settle(number, _) | :refund(number, _) => number % models.size
     }
 
-    totals = offers.filter_map(offer => model_total(order, offer, claim_day))
-    lowest = min(out_of_pocket, totals.min() else out_of_pocket)
-    decision = ledger.settle(id, day(claim_day), policy, history)
-    expect decision.refund_cents == out_of_pocket - lowest
-    out_of_pocket = lowest
+    id = LineId { order: order.id, line: order.lines[at].id }
+    edit model = models[at]
+    match step {
+      :refund(_, cents) => if model.refunded_cents + cents > model.paid() {
+        expect ledger.record_refund(id, cents) fails :more_than_paid
+      } else {
+        ledger.record_refund(id, cents)
+        model.refunded_cents += cents
+      }
+      :settle(_, claim_day) => {
+        decision = ledger.settle(id, day(claim_day), policy, history) catch refusal {
+          expect refusal == model.refusal(claim_day)
+          continue
+        }
 
-    // An offer is blamed on its price alone exactly when the buyer could have used it.
-    for offer in offers {
-      rejection = decision.rejected.first_where(each => each.offer == offer.id) else continue
-      is_price_alone = rejection.reasons is [:pack_size | :coupons | :delivery | :beaten]
-      expect is_price_alone == (model_total(order, offer, claim_day) is not none)
+        expect model.refusal(claim_day) is none
+        usable = offers.filter(offer => model.could_use(offer, claim_day))
+        lowest = usable.map(offer => model.total(offer)).min() else model.paid()
+        expect decision.refund_cents == max(model.paid() - model.refunded_cents - lowest, 0)
+
+        // An offer is blamed on its price alone exactly when the buyer could have used it.
+        for offer in offers {
+          rejection = decision.rejected.first_where(each => each.offer == offer.id) else continue
+          is_price_alone = rejection.reasons is [:pack_size | :coupons | :delivery | :beaten]
+          expect is_price_alone == model.could_use(offer, claim_day)
+        }
+
+        model.refunded_cents += decision.refund_cents
+      }
     }
   }
 }
 
-test "any run of claims is paid as the model says" (
+test "any run of claims and refunds is paid as the model says" (
   basket: Basket,
   drafts: List<Draft>,
-  claim_days: List<DayNumber>,
+  steps: List<Step>,
 ) {
-  check_against_model(basket, drafts, claim_days)
+  check_against_model(basket, drafts, steps)
 }
 
-// Generated worlds seldom land exactly on a threshold, so this walks across each one.
+// Generated worlds seldom land exactly on a threshold, so this walks across each one. It claims for
+// six units of tea, which are alone in their order, or follow fresh jam and more tea.
 test "each threshold falls where the model says" {
-  basket = Basket { pack_size: 3, packs: 2, coupon_cents: 5, delivery_cents: 7 }
+  tea = Item { pack_size: 3, packs: 2 }
+  jam = Item { pack_size: 1, packs: 1, variations: [:jam, :fresh] }
+  alone = Basket { first: tea, coupon_cents: 5, delivery_cents: 7 }
+  basket =
+    each(alone, Basket { ..alone, first: jam, others: [Item { pack_size: 4, packs: 1 }, tea] })
+  steps = List.filled_by(10, at => Step.settle(basket.others.size, at - 1))
   n = each(1..=6)
   condition = each(
     Condition.at_least(n),
@@ -156,7 +279,7 @@ test "each threshold falls where the model says" {
   for pack_size in 1..=6 {
     for start in -2..=8 {
       draft = Draft { pack_size, price_cents: 4, start, conditions: [condition] }
-      check_against_model(basket, [draft], [-1, 0, 1, 2, 3, 4, 5, 6, 7, 8])
+      check_against_model(basket, [draft], steps)
     }
   }
 }
