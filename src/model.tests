@@ -1,10 +1,13 @@
 // Compares the ledger with a slow model of the spec, in small worlds where everything happens at
 // midnight. The model tries each day and counts out packs and odd cents one at a time.
+import ./comparison { Comparison }
+import ./eligibility { Reason }
 import ./history { History }
-import ./ledger { Ledger, LineId, Refusal }
+import ./ledger { Decision, Ledger, LineId, Refusal }
 import ./offers { Charge, Delivery, Offer }
 import ./orders { Buyer, Cost, Line, Order }
 import ./policy { Policy }
+import ./rejections { Rejection }
 import ./samples { day, sample_offer, sample_order, sample_policy, stock_on }
 
 type DayNumber = Int where -2 <= it <= 8
@@ -174,23 +177,92 @@ fn Model.delivery(self, offer: Offer) -> Int {
 
 fn Model.total(self, offer: Offer) -> Int { @goods(offer) + @delivery(offer) }
 
-fn Model.could_use(self, offer: Offer, claim_day: Int) -> Bool {
+fn Model.looks_cheaper(self, offer: Offer) -> Bool {
+  offer.price_cents * @line.pack_size < @line.price_cents * offer.pack_size
+    or @total(offer) < @paid()
+}
+
+fn Model.first_day(self, offer: Offer, claim_day: Int) -> Int? {
   packs = count_packs(offer, @order_units)
-  if offer.product != @line.product or offer.seller == "bazaar" or offer.labels.has("clearance") {
-    return false
-  }
-
-  if offer.regions is some(regions) and not regions.has("north") { return false }
-  if offer.groups is some(groups) and not groups.has("students") { return false }
-  if packs < offer.min_packs or packs > (offer.max_packs else packs) { return false }
-
   for today in 0..min(@window(), claim_day + 1) {
     has_ended = offer.ends_at is some(end) and end <= day(today)
     stock = offer.stock.last_where(level => level.at <= day(today))?.packs else 0
-    if offer.starts_at <= day(today) and not has_ended and stock >= packs { return true }
+    if offer.starts_at <= day(today) and not has_ended and stock >= packs { return today }
   }
 
-  false
+  none
+}
+
+fn Model.obstacles(self, offer: Offer, claim_day: Int) -> List<Reason> {
+  packs = count_packs(offer, @order_units)
+  var reasons = List<Reason>()
+  if offer.seller == "bazaar" { reasons.push(:excluded_seller) }
+  if offer.labels.has("clearance") { reasons.push(:excluded_label) }
+  if offer.regions is some(regions) and not regions.has("north") { reasons.push(:other_region) }
+  if offer.groups is some(groups) and not groups.has("students") { reasons.push(:not_in_group) }
+  if packs < offer.min_packs { reasons.push(:below_minimum) }
+  if packs > (offer.max_packs else packs) { reasons.push(:above_limit) }
+
+  if offer.ends_at is some(end) and end <= day(0) {
+    reasons.push(:ended_before_purchase)
+  } else if offer.starts_at >= day(@window()) {
+    reasons.push(:after_window)
+  } else if offer.starts_at > day(claim_day) {
+    reasons.push(:after_claim)
+  } else if @first_day(offer, claim_day) is none {
+    reasons.push(:out_of_stock)
+  }
+
+  reasons
+}
+
+// What the buyer could have done by this offer, or none if they couldn't have used it.
+fn Model.comparison(self, offer: Offer, claim_day: Int) -> Comparison? {
+  if not @obstacles(offer, claim_day).is_empty() { return none }
+  Comparison {
+    offer: offer.id,
+    seller: offer.seller,
+    available_at: day(try @first_day(offer, claim_day)),
+    packs: @packs(offer),
+    pack_size: offer.pack_size,
+    goods_cents: @goods(offer),
+    delivery_cents: @delivery(offer),
+    total_cents: @total(offer),
+  }
+}
+
+fn Model.rejection(self, offer: Offer, claim_day: Int) -> Rejection {
+  var reasons = @obstacles(offer, claim_day)
+  if @total(offer) < @paid() {
+    if reasons.is_empty() { reasons.push(:beaten) }
+  } else if @goods(offer) + @cost.coupon_cents < @cost.shelf_cents {
+    reasons.push(:delivery)
+  } else if @goods(offer) < @cost.shelf_cents {
+    reasons.push(:coupons)
+  } else {
+    reasons.push(:pack_size)
+  }
+
+  Rejection { offer: offer.id, total_cents: @total(offer), reasons }
+}
+
+fn Model.decision(self, all_offers: [Offer], claim_day: Int) -> Decision {
+  offers = all_offers.filter(offer => offer.product == @line.product)
+  best: Comparison? = offers
+    .filter_map(offer => @comparison(offer, claim_day))
+    .sorted_by(comparison => comparison.total_cents)
+    .first_where(comparison => comparison.total_cents < @paid())
+  rejected = offers
+    .filter(offer => @looks_cheaper(offer) and offer.id != best?.offer)
+    .map(offer => @rejection(offer, claim_day))
+  Decision {
+    refund_cents: max(@paid() - @refunded_cents - (best?.total_cents else @paid()), 0),
+    already_refunded_cents: @refunded_cents,
+    paid_cents: @paid(),
+    cost: @cost,
+    best,
+    rejected,
+  }
 }
 
 // A step names its line by a number, which wraps around the order's lines.
@@ -233,24 +305,14 @@ fn check_against_model(basket: Basket, drafts: [Draft], steps: [Step]) {
         }
 
         expect model.refusal(claim_day) is none
-        usable = offers.filter(offer => model.could_use(offer, claim_day))
-        lowest = usable.map(offer => model.total(offer)).min() else model.paid()
-        expect decision.refund_cents == max(model.paid() - model.refunded_cents - lowest, 0)
-
-        // An offer is blamed on its price alone exactly when the buyer could have used it.
-        for offer in offers {
-          rejection = decision.rejected.first_where(each => each.offer == offer.id) else continue
-          is_price_alone = rejection.reasons is [:pack_size | :coupons | :delivery | :beaten]
-          expect is_price_alone == model.could_use(offer, claim_day)
-        }
-
+        expect decision == model.decision(offers, claim_day)
         model.refunded_cents += decision.refund_cents
       }
     }
   }
 }
 
-test "any run of claims and refunds is paid as the model says" (
+test "any run of claims and refunds is answered as the model says" (
   basket: Basket,
   drafts: List<Draft>,
   steps: List<Step>,
