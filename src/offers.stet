@@ -89,10 +89,32 @@ pub fn Offer.first_supply(self, packs: Quantity, since: Moment) -> Moment? {
 // The price of the whole packs that would replace the purchase. It's an i128 so that one absurdly
 // dear offer just loses, and doesn't stop a claim from being decided.
 pub fn Offer.goods_cents(self, purchase: Purchase) -> i128 {
+  claim result == purchase.units.ceil_div(@pack_size) * @price_cents
+
+  // The store never matches less than the advertised price per unit, and the buyer is never charged
+  // for a pack that they wouldn't need.
+  claim result * @pack_size >= purchase.units * @price_cents
+  claim every packs: Quantity {
+    if packs * @pack_size >= purchase.units { result <= packs * @price_cents }
+  }
+
   i128(@packs_for(purchase.units)) * @price_cents
 }
 
 pub fn Offer.delivery_cents(self, purchase: Purchase) -> Cents {
+  claim if @delivery is :free { result == 0 }
+  claim if @delivery is :as_ordered { result == purchase.cost.delivery_cents }
+
+  // Only the claimed line's goods count toward free delivery.
+  spec goods = purchase.units.ceil_div(@pack_size) * @price_cents
+  claim if @delivery is :charged(charge) {
+    if charge.free_from_cents is not some(least) or goods < least {
+      result == charge.cents
+    } else {
+      result == 0
+    }
+  }
+
   match @delivery {
     :free => 0
     :as_ordered => purchase.cost.delivery_cents
@@ -104,11 +126,25 @@ pub fn Offer.delivery_cents(self, purchase: Purchase) -> Cents {
 }
 
 pub fn Offer.total_cents(self, purchase: Purchase) -> i128 {
+  claim result == purchase.units.ceil_div(@pack_size) * @price_cents + @delivery_cents(purchase)
+
+  // If the price per unit hasn't dropped, the most that an offer can save is the delivery.
+  claim if not @has_lower_unit_price(purchase) {
+    purchase.cost.paid_cents() - result <= purchase.cost.delivery_cents - @delivery_cents(purchase)
+  }
+
   @goods_cents(purchase) + @delivery_cents(purchase)
+}
+
+pub spec fn Offer.has_lower_unit_price(self, purchase: Purchase) -> Bool {
+  @price_cents * purchase.units < purchase.cost.shelf_cents * @pack_size
 }
 
 // Whether the offer is cheaper by its advertised price per unit, or by its delivered total.
 pub fn Offer.looks_cheaper(self, purchase: Purchase) -> Bool {
+  claim result
+    == (@has_lower_unit_price(purchase) or @total_cents(purchase) < purchase.cost.paid_cents())
+
   i128(@price_cents) * purchase.units < i128(purchase.cost.shelf_cents) * @pack_size
     or @total_cents(purchase) < purchase.cost.paid_cents()
 }

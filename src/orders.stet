@@ -53,7 +53,11 @@ pub data Cost { shelf_cents: Cents, coupon_cents: Cents, delivery_cents: Cents }
 
 pub fn Cost.goods_cents(self) -> Cents { @shelf_cents - @coupon_cents }
 
-pub fn Cost.paid_cents(self) -> Cents { @goods_cents() + @delivery_cents }
+pub fn Cost.paid_cents(self) -> Cents {
+  claim result == @shelf_cents - @coupon_cents + @delivery_cents
+
+  @goods_cents() + @delivery_cents
+}
 
 // What the buyer was charged at the checkout.
 pub spec fn Order.charged_cents(self) -> Int {
