@@ -83,7 +83,9 @@ pub fn Ledger.preview(
   policy: Policy,
   history: History,
 ) -> Decision fails Refusal {
-  claim succeeds == @accepts(id, claimed_at, policy)
+  spec refusal = @refusal(id, claimed_at, policy)
+  claim succeeds == (refusal is none)
+  claim if fails given { given == refusal }
   claim if succeeds { @accounts[id].is_right(result, claimed_at, policy, history) }
 
   account = @accounts.get(id) else fail :unknown_line
@@ -116,7 +118,10 @@ pub fn Ledger.settle(
   history: History,
 ) -> Decision fails Refusal {
   claim never panics
-  claim succeeds == (old self).accepts(id, claimed_at, policy)
+
+  spec refusal = (old self).refusal(id, claimed_at, policy)
+  claim succeeds == (refusal is none)
+  claim if fails given { given == refusal }
   claim if succeeds {
     (old @accounts)[id].is_right(result, claimed_at, policy, history)
   }
@@ -132,11 +137,15 @@ pub fn Ledger.settle(
   decision
 }
 
-spec fn Ledger.accepts(self, id: LineId, claimed_at: Moment, policy: Policy) -> Bool {
-  @accounts.get(id) is some(account)
-    and not policy.excludes_goods(account.purchase)
-    and account.purchase.bought_at <= claimed_at
-    and not policy.is_too_late_to_claim(account.purchase, claimed_at)
+// The first reason to refuse a claim, or none if it has to be decided.
+spec fn Ledger.refusal(self, id: LineId, claimed_at: Moment, policy: Policy) -> Refusal? {
+  account = @accounts.get(id) else return :unknown_line
+  purchase = account.purchase
+  if policy.excluded_products.has(purchase.product) { return :excluded_goods }
+  if policy.excluded_categories.has(purchase.category) { return :excluded_goods }
+  if claimed_at < purchase.bought_at { return :before_purchase }
+  if policy.is_too_late_to_claim(purchase, claimed_at) { return :too_late }
+  none
 }
 
 // A decision is right if it leaves the buyer out of pocket by just the best offer's total, or pays

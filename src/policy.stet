@@ -18,15 +18,36 @@ pub data Policy {
 
 Policy is Json
 
+spec fn Policy.days_for(self, purchase: Purchase) -> Int {
+  if @category_window_days.has(purchase.category) {
+    @category_window_days[purchase.category]
+  } else {
+    @window_days
+  }
+}
+
+// No Duration is longer than 2^60 microseconds, which is about 36,000 years.
+spec fn micros_in(days: Int) -> Int { min(days * 86_400_000_000, 1 << 60) }
+
 pub fn Policy.window(self, purchase: Purchase) -> Duration {
+  claim result.micros() == micros_in(@days_for(purchase))
+
   24h * (@category_window_days.get(purchase.category) else @window_days)
 }
 
 pub fn Policy.window_has_closed(self, purchase: Purchase, moment: Moment) -> Bool {
+  claim result == ((moment - purchase.bought_at).micros() >= micros_in(@days_for(purchase)))
+
   moment - purchase.bought_at >= @window(purchase)
 }
 
 pub fn Policy.is_too_late_to_claim(self, purchase: Purchase, moment: Moment) -> Bool {
+  claim result
+    == ((moment - purchase.bought_at).micros() >= micros_in(@days_for(purchase) + @grace_days))
+
+  // Nobody is turned away while a drop would still count.
+  claim if result { @window_has_closed(purchase, moment) }
+
   moment - purchase.bought_at >= @window(purchase) + 24h * @grace_days
 }
 
