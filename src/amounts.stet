@@ -6,11 +6,23 @@ pub type Cents = Int where it >= 0
 // A number of packs, or of a product's units. Each product has one unit, such as a gram or a sheet.
 pub type Quantity = Int where it >= 1
 
+// Whether a share is less than a cent away from exactly `part / whole` of the amount.
+pub spec fn is_share_of(share: Int, amount: Int, part: Int, whole: Int) -> Bool {
+  (share - 1) * whole < amount * part < (share + 1) * whole
+}
+
 // Shares an amount out in proportion to the weights, or equally if they're all zero.
 pub fn share_out(amount: Cents, weights: [Int]) -> List<Int> {
   require not weights.is_empty(), weights.all(weight => weight >= 0)
   claim result.size == weights.size and result.sum() == amount
   claim every share in result { share >= 0 }
+  claim every at in 0..weights.size {
+    if weights.sum() > 0 {
+      is_share_of(result[at], amount, weights[at], weights.sum())
+    } else {
+      is_share_of(result[at], amount, 1, weights.size)
+    }
+  }
 
   // A coupon never takes more off a line than the line is worth.
   claim if amount <= weights.sum() {

@@ -1,6 +1,6 @@
 // Orders, and what each of their lines really cost once coupons and delivery are shared out.
 import json { Json }
-import ./amounts { Cents, Quantity, share_out }
+import ./amounts { Cents, Quantity, is_share_of, share_out }
 
 pub data Buyer {
   region: Text,
@@ -60,10 +60,41 @@ pub fn Cost.paid_cents(self) -> Cents {
 }
 
 // What the buyer was charged at the checkout.
-pub spec fn Order.charged_cents(self) -> Int {
-  @lines.sum(line => line.packs * line.price_cents - line.coupon_cents)
-    - @coupon_cents
-    + @delivery_cents
+pub spec fn Order.charged_cents(self) -> Int { @value_cents() - @coupon_cents + @delivery_cents }
+
+// The goods' value after the lines' own coupons.
+spec fn Order.value_cents(self) -> Int { @lines.sum(line => line.value_cents()) }
+
+spec fn Line.value_cents(self) -> Int { @packs * @price_cents - @coupon_cents }
+
+spec fn units_of(product: Text, lines: [Line]) -> Int {
+  lines.sum(line => if line.product == product { line.packs * line.pack_size } else { 0 })
+}
+
+// Whether a purchase says just what the order does about one of its lines.
+pub spec fn Purchase.is_for(self, order: Order, line: Line) -> Bool {
+  @buyer == order.buyer
+    and @bought_at == order.placed_at
+    and @product == line.product
+    and @category == line.category
+    and @units == line.packs * line.pack_size
+    and @order_units == units_of(line.product, order.lines)
+    and @cost.is_for(order, line)
+}
+
+spec fn Cost.is_for(self, order: Order, line: Line) -> Bool {
+  @shelf_cents == line.packs * line.price_cents
+    and order.is_fair_share(line, @coupon_cents - line.coupon_cents, order.coupon_cents)
+    and order.is_fair_share(line, @delivery_cents, order.delivery_cents)
+}
+
+// Lines share an amount by their values, or equally if they're all free.
+spec fn Order.is_fair_share(self, line: Line, share: Int, amount: Int) -> Bool {
+  if @value_cents() > 0 {
+    is_share_of(share, amount, line.value_cents(), @value_cents())
+  } else {
+    is_share_of(share, amount, 1, @lines.size)
+  }
 }
 
 // Returns a purchase for each line, in the lines' order.
@@ -71,6 +102,10 @@ pub fn Order.purchases(self) -> List<Purchase> fails OrderError {
   claim if succeeds {
     result.size == @lines.size
       and result.sum(purchase => purchase.cost.paid_cents()) == @charged_cents()
+  }
+
+  claim if succeeds {
+    every at, line in @lines { result[at].is_for(self, line) }
   }
 
   costs = @line_costs()
@@ -89,6 +124,10 @@ pub fn Order.purchases(self) -> List<Purchase> fails OrderError {
 fn Order.line_costs(self) -> List<Cost> fails OrderError {
   claim if succeeds {
     result.size == @lines.size and result.sum(cost => cost.paid_cents()) == @charged_cents()
+  }
+
+  claim if succeeds {
+    every at, line in @lines { result[at].is_for(self, line) }
   }
 
   if @lines.is_empty() { fail :no_lines }
@@ -117,8 +156,16 @@ fn Order.line_costs(self) -> List<Cost> fails OrderError {
 }
 
 fn Order.units_by_product(self) -> Map<Text, Int> fails OrderError {
+  claim if succeeds {
+    every product: Text { (result.get(product) else 0) == units_of(product, @lines) }
+  }
+
   var totals = Map<Text, Int>()
-  for line in @lines {
+  for at, line in @lines {
+    invariant every product: Text {
+      (totals.get(product) else 0) == units_of(product, @lines[..at])
+    }
+
     edit total = totals.get_or_insert(line.product, 0)
     total = total.checked_add(line.units()) else fail :too_large
   }
