@@ -3,7 +3,7 @@ import ./amounts { Cents }
 import ./comparison { Comparison, best_comparison, is_best }
 import ./eligibility { Inquiry }
 import ./history { History }
-import ./orders { Cost, Order, OrderError, Purchase }
+import ./orders { Cost, Line, Order, OrderError, Purchase }
 import ./policy { Policy }
 import ./rejections { Rejection, explain, explains_all }
 
@@ -48,15 +48,41 @@ pub data Decision {
 pub fn Ledger.new() -> Ledger { Ledger { order_ids: Set(), accounts: Map() } }
 
 pub fn Ledger.add_order(edit self, order: Order) fails OrderError {
+  // Each line gets an account under its own id, and no other account appears or changes.
+  claim if succeeds {
+    every line in order.lines { is_filed(@accounts, order, line) }
+  }
+
+  claim every id: LineId {
+    id.order == order.id and order.lines.any(line => line.id == id.line)
+      or @accounts.get(id) == (old @accounts).get(id)
+  }
+
+  // The most that the order's lines can ever be refunded is what the buyer was charged.
+  claim if succeeds {
+    order.lines.sum(line => refund_cap(@accounts, order, line)) == order.charged_cents()
+  }
+
   claim if fails { identical(self, old self) }
 
   if @order_ids.has(order.id) { fail :repeated_order }
   if Set.of(order.lines.map(line => line.id)).size < order.lines.size { fail :repeated_line }
   purchases = order.purchases()
+  spec to_file = purchases
 
   @order_ids.add(order.id)
   for at, purchase in take purchases {
     invariant remembers(old @accounts, @accounts)
+    invariant every i in 0..at {
+      @accounts.get(LineId { order: order.id, line: order.lines[i].id }) is some(account)
+        and account.purchase == to_file[i]
+        and account.refunded_cents == 0
+    }
+
+    invariant every id: LineId {
+      id.order == order.id and order.lines.any(line => line.id == id.line)
+        or @accounts.get(id) == (old @accounts).get(id)
+    }
 
     id = LineId { order: order.id, line: order.lines[at].id }
     @accounts[id] = Account { purchase, refunded_cents: 0 }
@@ -135,6 +161,17 @@ pub fn Ledger.settle(
   decision = @preview(id, claimed_at, policy, history)
   @accounts[id].refunded_cents += decision.refund_cents
   decision
+}
+
+spec fn is_filed(accounts: Map<LineId, Account>, order: Order, line: Line) -> Bool {
+  accounts.get(LineId { order: order.id, line: line.id }) is some(account)
+    and account.purchase.is_for(order, line)
+    and account.refunded_cents == 0
+}
+
+spec fn refund_cap(accounts: Map<LineId, Account>, order: Order, line: Line) -> Int {
+  account = accounts.get(LineId { order: order.id, line: line.id }) else return 0
+  account.purchase.cost.paid_cents()
 }
 
 // The first reason to refuse a claim, or none if it has to be decided.
