@@ -6,6 +6,8 @@ pub type History { by_product: Map<Text, List<Offer>> }
 pub data RepeatedOffer { id: Text }
 
 pub fn History.new(offers: [Offer]) -> History fails RepeatedOffer {
+  claim succeeds == offers.all_distinct(offer => offer.id)
+
   // No offer is lost, or filed under another product.
   claim if succeeds {
     every product: Text {

@@ -45,9 +45,21 @@ pub data Decision {
   rejected: List<Rejection>,
 }
 
-pub fn Ledger.new() -> Ledger { Ledger { order_ids: Set(), accounts: Map() } }
+pub fn Ledger.new() -> Ledger {
+  claim result.order_ids.is_empty() and result.accounts.is_empty()
+
+  Ledger { order_ids: Set(), accounts: Map() }
+}
 
 pub fn Ledger.add_order(edit self, order: Order) fails OrderError {
+  claim succeeds
+    == (order.is_valid()
+      and order.lines.all_distinct(line => line.id)
+      and not (old @order_ids).has(order.id))
+  claim every id: Text {
+    @order_ids.has(id) == ((old @order_ids).has(id) or succeeds and id == order.id)
+  }
+
   // Each line gets an account under its own id, and no other account appears or changes.
   claim if succeeds {
     every line in order.lines { is_filed(@accounts, order, line) }

@@ -68,7 +68,25 @@ spec fn Order.value_cents(self) -> Int { @lines.sum(line => line.value_cents()) 
 spec fn Line.value_cents(self) -> Int { @packs * @price_cents - @coupon_cents }
 
 spec fn units_of(product: Text, lines: [Line]) -> Int {
+  claim every line in lines {
+    if line.product == product { result >= line.packs * line.pack_size }
+  }
+
   lines.sum(line => if line.product == product { line.packs * line.pack_size } else { 0 })
+}
+
+// An order needs a line, coupons that its goods cover, and cents and units that fit in 64 bits.
+pub spec fn Order.is_valid(self) -> Bool { @has_valid_amounts() and @units_fit() }
+
+spec fn Order.has_valid_amounts(self) -> Bool {
+  @lines.size > 0
+    and every line in @lines { line.value_cents() >= 0 }
+    and @coupon_cents <= @value_cents()
+    and @lines.sum(line => line.packs * line.price_cents) + @delivery_cents <= Int.max_value()
+}
+
+spec fn Order.units_fit(self) -> Bool {
+  every product: Text { units_of(product, @lines) <= Int.max_value() }
 }
 
 // Whether a purchase says just what the order does about one of its lines.
@@ -99,6 +117,7 @@ spec fn Order.is_fair_share(self, line: Line, share: Int, amount: Int) -> Bool {
 
 // Returns a purchase for each line, in the lines' order.
 pub fn Order.purchases(self) -> List<Purchase> fails OrderError {
+  claim succeeds == @is_valid()
   claim if succeeds {
     result.size == @lines.size
       and result.sum(purchase => purchase.cost.paid_cents()) == @charged_cents()
@@ -110,6 +129,10 @@ pub fn Order.purchases(self) -> List<Purchase> fails OrderError {
 
   costs = @line_costs()
   order_units = @units_by_product()
+  prove every line in @lines {
+    1 <= line.packs * line.pack_size <= units_of(line.product, @lines) <= Int.max_value()
+  }
+
   List.filled_by(@lines.size, at => Purchase {
     buyer: @buyer,
     bought_at: @placed_at,
@@ -122,6 +145,7 @@ pub fn Order.purchases(self) -> List<Purchase> fails OrderError {
 }
 
 fn Order.line_costs(self) -> List<Cost> fails OrderError {
+  claim succeeds == @has_valid_amounts()
   claim if succeeds {
     result.size == @lines.size and result.sum(cost => cost.paid_cents()) == @charged_cents()
   }
@@ -156,6 +180,7 @@ fn Order.line_costs(self) -> List<Cost> fails OrderError {
 }
 
 fn Order.units_by_product(self) -> Map<Text, Int> fails OrderError {
+  claim succeeds == @units_fit()
   claim if succeeds {
     every product: Text { (result.get(product) else 0) == units_of(product, @lines) }
   }
@@ -166,6 +191,7 @@ fn Order.units_by_product(self) -> Map<Text, Int> fails OrderError {
       (totals.get(product) else 0) == units_of(product, @lines[..at])
     }
 
+    prove units_of(line.product, @lines[..at + 1]) <= units_of(line.product, @lines)
     edit total = totals.get_or_insert(line.product, 0)
     total = total.checked_add(line.units()) else fail :too_large
   }
