@@ -6,6 +6,7 @@ pub type History { by_product: Map<Text, List<Offer>> }
 pub data RepeatedOffer { id: Text }
 
 pub fn History.new(offers: [Offer]) -> History fails RepeatedOffer {
+  claim never panics
   claim succeeds == offers.all_distinct(offer => offer.id)
 
   // No offer is lost, or filed under another product.

@@ -52,6 +52,7 @@ pub fn Ledger.new() -> Ledger {
 }
 
 pub fn Ledger.add_order(edit self, order: Order) fails OrderError {
+  claim never panics
   claim succeeds
     == (order.is_valid()
       and order.lines.all_distinct(line => line.id)
@@ -104,6 +105,7 @@ pub fn Ledger.add_order(edit self, order: Order) fails OrderError {
 // Records money that was given back outside this ledger: for an earlier claim, a return or
 // goodwill. It counts against later claims.
 pub fn Ledger.record_refund(edit self, id: LineId, cents: Cents) fails RefundError {
+  claim never panics
   claim succeeds == (old @accounts.get(id) is some(was) and cents <= was.unrefunded_cents())
   claim if succeeds { adds_refund(old @accounts, @accounts, id, cents) }
   claim if fails { identical(self, old self) }

@@ -117,6 +117,7 @@ spec fn Order.is_fair_share(self, line: Line, share: Int, amount: Int) -> Bool {
 
 // Returns a purchase for each line, in the lines' order.
 pub fn Order.purchases(self) -> List<Purchase> fails OrderError {
+  claim never panics
   claim succeeds == @is_valid()
   claim if succeeds {
     result.size == @lines.size
@@ -145,6 +146,7 @@ pub fn Order.purchases(self) -> List<Purchase> fails OrderError {
 }
 
 fn Order.line_costs(self) -> List<Cost> fails OrderError {
+  claim never panics
   claim succeeds == @has_valid_amounts()
   claim if succeeds {
     result.size == @lines.size and result.sum(cost => cost.paid_cents()) == @charged_cents()
@@ -155,11 +157,26 @@ fn Order.line_costs(self) -> List<Cost> fails OrderError {
   }
 
   if @lines.is_empty() { fail :no_lines }
+  prove every at in 0..=@lines.size {
+    if every line in @lines[..at] { line.packs * line.price_cents <= Int.max_value() } {
+      0 <= @lines[..at].sum(line => line.packs * line.price_cents) <= at * Int.max_value()
+    }
+  } by {
+    sum_bounds(@lines[..at], line => line.packs * line.price_cents, 0, Int.max_value())
+  }
+
   if @lines.sum(line => i128(line.shelf_cents())) + @delivery_cents > Int.max_value() {
     fail :too_large
   }
 
   values: List<Int> = @lines.map(line => line.shelf_cents() - line.coupon_cents)
+  prove values.sum()
+    <= @lines.sum(line => line.packs * line.price_cents)
+    <= Int.max_value() - @delivery_cents
+  prove if values.all(value => value >= 0) {
+    every at in 0..=values.size { 0 <= values[..at].sum() <= values.sum() }
+  }
+
   if values.any(value => value < 0) or @coupon_cents > values.sum() { fail :coupon_too_large }
 
   coupons = share_out(@coupon_cents, values)
@@ -169,6 +186,8 @@ fn Order.line_costs(self) -> List<Cost> fails OrderError {
     invariant costs.sum(cost => cost.paid_cents())
       == values[..at].sum() - coupons[..at].sum() + deliveries[..at].sum()
 
+    prove line.packs * line.price_cents <= @lines.sum(each => each.packs * each.price_cents)
+    prove coupons[at] <= values[at]
     costs.push(Cost {
       shelf_cents: line.shelf_cents(),
       coupon_cents: line.coupon_cents + coupons[at],
