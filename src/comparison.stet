@@ -1,6 +1,6 @@
 // Finds the best of a product's offers for one purchase.
 import ./amounts { Cents, Quantity }
-import ./eligibility { Inquiry, counts, first_available, obstacles }
+import ./eligibility { Inquiry, counts, first_available, obstacles, was_available }
 import ./offers { Offer }
 
 // What the buyer could have done instead.
@@ -16,15 +16,32 @@ pub data Comparison {
 }
 
 // Whether `best` is the cheapest offer that counts and beats what was paid, or none if none does.
+// A tie goes to the earliest in the list.
 pub spec fn is_best(inquiry: Inquiry, offers: [Offer], best: Comparison?) -> Bool {
   paid = inquiry.purchase.cost.paid_cents()
   chosen = best else return none_counts_below(inquiry, offers, paid)
   chosen.total_cents < paid
     and none_counts_below(inquiry, offers, chosen.total_cents)
-    and any offer in offers {
+    and any at, offer in offers {
       counts(inquiry, offer)
-        and offer.id == chosen.offer
-        and offer.total_cents(inquiry.purchase) == chosen.total_cents
+        and chosen.describes(inquiry, offer)
+        and none_counts_below(inquiry, offers[..at], chosen.total_cents + 1)
+    }
+}
+
+// Whether all that a comparison tells the buyer is true of this offer, and its parts add up.
+spec fn Comparison.describes(self, inquiry: Inquiry, offer: Offer) -> Bool {
+  @offer == offer.id
+    and @seller == offer.seller
+    and @pack_size == offer.pack_size
+    and (@packs - 1) * @pack_size < inquiry.purchase.units <= @packs * @pack_size
+    and @goods_cents == @packs * offer.price_cents
+    and @delivery_cents == offer.delivery_cents(inquiry.purchase)
+    and @total_cents == @goods_cents + @delivery_cents
+    and @total_cents == offer.total_cents(inquiry.purchase)
+    and was_available(inquiry, offer, @available_at)
+    and every moment: Moment {
+      if was_available(inquiry, offer, moment) { @available_at <= moment }
     }
 }
 
@@ -34,7 +51,7 @@ spec fn none_counts_below(inquiry: Inquiry, offers: [Offer], cents: Int) -> Bool
   }
 }
 
-// `offers` are those for the purchase's product. A tie goes to the earliest in the list.
+// `offers` are those for the purchase's product.
 pub fn best_comparison(inquiry: Inquiry, offers: [Offer]) -> Comparison? {
   claim is_best(inquiry, offers, result)
 
@@ -50,6 +67,8 @@ pub fn best_comparison(inquiry: Inquiry, offers: [Offer]) -> Comparison? {
 }
 
 fn describe(inquiry: Inquiry, offer: Offer) -> Comparison {
+  claim result.describes(inquiry, offer)
+
   purchase = inquiry.purchase
   Comparison {
     offer: offer.id,

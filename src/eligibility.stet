@@ -76,8 +76,8 @@ fn unmet_terms(inquiry: Inquiry, offer: Offer) -> List<Reason> {
 // advertised with enough stock.
 pub fn first_available(inquiry: Inquiry, offer: Offer) -> Moment? {
   claim if result is some(moment) { was_available(inquiry, offer, moment) }
-  claim if result is none {
-    every moment: Moment { not was_available(inquiry, offer, moment) }
+  claim every moment: Moment {
+    if was_available(inquiry, offer, moment) { result is some(first) and first <= moment }
   }
 
   purchase = inquiry.purchase

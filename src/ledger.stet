@@ -213,7 +213,18 @@ spec fn Account.is_right(
   is_best(Inquiry { policy, purchase: @purchase, claimed_at }, offers, decision.best)
     and out_of_pocket - decision.refund_cents
       == min(out_of_pocket, decision.best?.total_cents else out_of_pocket)
+    and @agrees_with(decision)
     and explains_all(@purchase, offers, decision.best, decision.rejected)
+}
+
+// Whether a decision shows this account's figures, and a buyer who checks it gets the same refund.
+spec fn Account.agrees_with(self, decision: Decision) -> Bool {
+  Decision { refund_cents, already_refunded_cents, paid_cents, cost, best, .. } = decision
+  cost == @purchase.cost
+    and already_refunded_cents == @refunded_cents
+    and paid_cents == cost.shelf_cents - cost.coupon_cents + cost.delivery_cents
+    and refund_cents
+      == max(paid_cents - (best?.total_cents else paid_cents) - already_refunded_cents, 0)
 }
 
 // Whether one line's refunds grew by this much, and no other line changed.
@@ -229,4 +240,8 @@ spec fn adds_refund(
     and every other: LineId { other == id or later.get(other) == earlier.get(other) }
 }
 
-fn Account.unrefunded_cents(self) -> Int { @purchase.cost.paid_cents() - @refunded_cents }
+fn Account.unrefunded_cents(self) -> Int {
+  claim @refunded_cents + result == @purchase.cost.paid_cents()
+
+  @purchase.cost.paid_cents() - @refunded_cents
+}
