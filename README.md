@@ -40,6 +40,7 @@ A claim is either `refused`, as `unknown_line`, `excluded_goods`, `before_purcha
 | `other_region`, `not_in_group` | wasn't open to this buyer |
 | `below_minimum`, `above_limit` | wasn't open at this quantity |
 | `ended_before_purchase`, `after_window`, `after_claim` | ended too soon, or started too late |
+| `empty_window` | was already running, but the line's window is 0 days long |
 | `out_of_stock` | never had enough packs at a time that counts |
 | `pack_size` | saves nothing once whole packs are bought |
 | `coupons` | doesn't beat the price after the buyer's coupons |

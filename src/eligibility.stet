@@ -13,6 +13,7 @@ pub type Reason =
   | above_limit
   | ended_before_purchase
   | after_window
+  | empty_window
   | after_claim
   | out_of_stock
   | pack_size
@@ -40,18 +41,59 @@ pub spec fn is_open(inquiry: Inquiry, offer: Offer) -> Bool {
 }
 
 pub spec fn was_available(inquiry: Inquiry, offer: Offer, moment: Moment) -> Bool {
+  is_in_time(inquiry, moment) and offer.could_supply(packs_wanted(inquiry, offer), moment)
+}
+
+spec fn is_in_time(inquiry: Inquiry, moment: Moment) -> Bool {
   inquiry.purchase.bought_at <= moment <= inquiry.claimed_at
     and moment - inquiry.purchase.bought_at < inquiry.policy.window(inquiry.purchase)
-    and offer.could_supply(packs_wanted(inquiry, offer), moment)
 }
 
 spec fn packs_wanted(inquiry: Inquiry, offer: Offer) -> Int {
   inquiry.purchase.order_units.ceil_div(offer.pack_size)
 }
 
+// Whether the reason is true of the offer, and is about its terms.
+pub spec fn is_unmet_term(inquiry: Inquiry, offer: Offer, reason: Reason) -> Bool {
+  Inquiry { policy, purchase, .. } = inquiry
+  match reason {
+    :excluded_seller => policy.excluded_sellers.has(offer.seller)
+    :excluded_label => any label in offer.labels { policy.excluded_labels.has(label) }
+    :other_region => offer.regions is some(regions) and not regions.has(purchase.buyer.region)
+    :not_in_group => offer.groups is some(groups)
+      and every group in groups { not purchase.buyer.groups.has(group) }
+    :below_minimum => packs_wanted(inquiry, offer) < offer.min_packs
+    :above_limit => offer.max_packs is some(most) and packs_wanted(inquiry, offer) > most
+    else => false
+  }
+}
+
+// Whether the reason is true of the offer, and is about its dates or its stock.
+pub spec fn is_bad_timing(inquiry: Inquiry, offer: Offer, reason: Reason) -> Bool {
+  Inquiry { policy, purchase, claimed_at } = inquiry
+  match reason {
+    :ended_before_purchase => offer.ends_at is some(end) and end <= purchase.bought_at
+    :after_window => offer.starts_at - purchase.bought_at >= policy.window(purchase)
+    :empty_window => policy.window(purchase) == 0s
+    // The ledger refuses a claim from before the purchase, so no buyer meets the second case.
+    :after_claim => claimed_at < offer.starts_at or claimed_at < purchase.bought_at
+    :out_of_stock => any moment: Moment {
+      is_in_time(inquiry, moment) and offer.is_advertised_at(moment)
+    } and every moment: Moment { not was_available(inquiry, offer, moment) }
+    else => false
+  }
+}
+
 // Returns all that kept the offer from counting, whatever its price.
 pub fn obstacles(inquiry: Inquiry, offer: Offer) -> List<Reason> {
   claim result.is_empty() == counts(inquiry, offer)
+  claim every reason in result {
+    is_unmet_term(inquiry, offer, reason) or is_bad_timing(inquiry, offer, reason)
+  }
+
+  claim every reason: Reason {
+    if is_unmet_term(inquiry, offer, reason) { result.has(reason) }
+  }
 
   var reasons = unmet_terms(inquiry, offer)
   if first_available(inquiry, offer) is none { reasons.push(why_unavailable(inquiry, offer)) }
@@ -60,6 +102,7 @@ pub fn obstacles(inquiry: Inquiry, offer: Offer) -> List<Reason> {
 
 fn unmet_terms(inquiry: Inquiry, offer: Offer) -> List<Reason> {
   claim result.is_empty() == is_open(inquiry, offer)
+  claim every reason: Reason { result.has(reason) == is_unmet_term(inquiry, offer, reason) }
 
   packs = offer.packs_for(inquiry.purchase.order_units)
   var reasons = List<Reason>()
@@ -87,11 +130,16 @@ pub fn first_available(inquiry: Inquiry, offer: Offer) -> Moment? {
 }
 
 fn why_unavailable(inquiry: Inquiry, offer: Offer) -> Reason {
+  proved require every moment: Moment { not was_available(inquiry, offer, moment) }
+  claim is_bad_timing(inquiry, offer, result)
+
   start = max(offer.starts_at, inquiry.purchase.bought_at)
   if offer.ends_at is some(end) and end <= inquiry.purchase.bought_at {
     :ended_before_purchase
-  } else if inquiry.policy.window_has_closed(inquiry.purchase, start) {
+  } else if inquiry.policy.window_has_closed(inquiry.purchase, offer.starts_at) {
     :after_window
+  } else if inquiry.policy.window(inquiry.purchase) == 0s {
+    :empty_window
   } else if start > inquiry.claimed_at {
     :after_claim
   } else {

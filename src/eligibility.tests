@@ -7,8 +7,8 @@ fn judge(
   offer: Offer,
   order: Order = sample_order(),
   claimed_at: Moment = day(20),
+  policy: Policy = sample_policy(),
 ) -> List<Reason> {
-  policy = sample_policy()
   purchase = purchase_of(order)
   obstacles(Inquiry { policy, purchase, claimed_at }, offer)
 }
@@ -50,6 +50,13 @@ test "an offer has to overlap the window, and begin by the time of the claim" {
   expect judge(Offer { ..sample_offer(), starts_at: day(14) }) == [:after_window]
   expect judge(sample_offer(), claimed_at: day(2)) == []
   expect judge(sample_offer(), claimed_at: day(2) - 1us) == [:after_claim]
+}
+
+test "with a window of no days, an offer that was already running isn't said to start late" {
+  policy = Policy { ..sample_policy(), window_days: 0 }
+  running = Offer { ..sample_offer(), starts_at: day(0) - 1us }
+  expect judge(running, claimed_at: day(3), policy: policy) == [:empty_window]
+  expect judge(sample_offer(), claimed_at: day(3), policy: policy) == [:after_window]
 }
 
 test "the price, the stock and the window have to coincide" {

@@ -56,9 +56,12 @@ pub fn Offer.packs_for(self, units: Quantity) -> Quantity {
 
 // Whether the offer was advertised at that moment, with at least that many packs in stock.
 pub spec fn Offer.could_supply(self, packs: Int, moment: Moment) -> Bool {
-  @starts_at <= moment
-    and (@ends_at is not some(end) or moment < end)
+  @is_advertised_at(moment)
     and any i in 0..@stock.size { @is_level_at(i, moment) and @stock[i].packs >= packs }
+}
+
+pub spec fn Offer.is_advertised_at(self, moment: Moment) -> Bool {
+  @starts_at <= moment and (@ends_at is not some(end) or moment < end)
 }
 
 spec fn Offer.is_level_at(self, i: Int, moment: Moment) -> Bool {
