@@ -5,7 +5,7 @@ import ./eligibility { Inquiry }
 import ./history { History }
 import ./orders { Cost, Line, Order, OrderError, Purchase }
 import ./policy { Policy }
-import ./rejections { Rejection, explain, explains_all }
+import ./rejections { Rejection, explain, explains_all, explains_truly }
 
 pub data LineId { order: Text, line: Text }
 
@@ -208,13 +208,15 @@ spec fn Account.is_right(
   policy: Policy,
   history: History,
 ) -> Bool {
+  inquiry = Inquiry { policy, purchase: @purchase, claimed_at }
   offers = history.offers_for(@purchase.product)
   out_of_pocket = @unrefunded_cents()
-  is_best(Inquiry { policy, purchase: @purchase, claimed_at }, offers, decision.best)
+  is_best(inquiry, offers, decision.best)
     and out_of_pocket - decision.refund_cents
       == min(out_of_pocket, decision.best?.total_cents else out_of_pocket)
     and @agrees_with(decision)
     and explains_all(@purchase, offers, decision.best, decision.rejected)
+    and explains_truly(inquiry, offers, decision.best, decision.rejected)
 }
 
 // Whether a decision shows this account's figures, and a buyer who checks it gets the same refund.

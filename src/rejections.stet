@@ -1,7 +1,7 @@
 // Explains why offers that looked cheaper weren't used.
 import ./amounts { Cents }
-import ./comparison { Comparison }
-import ./eligibility { Inquiry, Reason, obstacles }
+import ./comparison { Comparison, is_best }
+import ./eligibility { Inquiry, Reason, counts, is_bad_timing, is_unmet_term, obstacles }
 import ./offers { Offer }
 import ./orders { Purchase }
 
@@ -25,9 +25,53 @@ pub spec fn explains_all(
   }
 }
 
+// Whether only those offers are rejected, once each and in order, and all that's said is true.
+pub spec fn explains_truly(
+  inquiry: Inquiry,
+  offers: [Offer],
+  best: Comparison?,
+  rejected: [Rejection],
+) -> Bool {
+  unused = offers.filter(offer => offer.looks_cheaper(inquiry.purchase) and best?.offer != offer.id)
+  rejected.size == unused.size
+    and every at, offer in unused { rejected[at].is_true_of(inquiry, offer, best) }
+}
+
+// An offer's unmet terms are all given, so that a buyer never thinks that one was the only one.
+spec fn Rejection.is_true_of(self, inquiry: Inquiry, offer: Offer, best: Comparison?) -> Bool {
+  total = offer.total_cents(inquiry.purchase)
+  @offer == offer.id
+    and (if @total_cents is some(cents) { cents == total } else { total > Int.max_value() })
+    and every reason in @reasons { is_true(inquiry, offer, best, reason) }
+    and every reason: Reason {
+      if is_unmet_term(inquiry, offer, reason) { @reasons.has(reason) }
+    }
+}
+
+spec fn is_true(inquiry: Inquiry, offer: Offer, best: Comparison?, reason: Reason) -> Bool {
+  purchase = inquiry.purchase
+  cost = purchase.cost
+  goods = offer.goods_cents(purchase)
+  total = offer.total_cents(purchase)
+  after_coupons = cost.shelf_cents - cost.coupon_cents
+  saves_nothing = total >= cost.paid_cents()
+  match reason {
+    :pack_size =>
+      saves_nothing and offer.has_lower_unit_price(purchase) and goods >= cost.shelf_cents
+    :coupons => saves_nothing and after_coupons <= goods < cost.shelf_cents
+    :delivery => saves_nothing and goods < after_coupons
+    :beaten => not saves_nothing
+      and counts(inquiry, offer)
+      and best is some(winner)
+      and winner.total_cents <= total
+    else => is_unmet_term(inquiry, offer, reason) or is_bad_timing(inquiry, offer, reason)
+  }
+}
+
 // `best` is the best comparison among these offers, whose ids all differ.
 pub fn explain(inquiry: Inquiry, offers: [Offer], best: Comparison?) -> List<Rejection> {
   claim explains_all(inquiry.purchase, offers, best, result)
+  claim if is_best(inquiry, offers, best) { explains_truly(inquiry, offers, best, result) }
 
   var rejected = List<Rejection>()
   for offer in offers {
@@ -41,6 +85,15 @@ pub fn explain(inquiry: Inquiry, offers: [Offer], best: Comparison?) -> List<Rej
 
 fn reject(inquiry: Inquiry, offer: Offer) -> Rejection {
   claim result.offer == offer.id and result.reasons.size > 0
+
+  // The rejection is true beside any best comparison that this offer doesn't beat.
+  spec total = offer.total_cents(inquiry.purchase)
+  claim every best: Comparison? {
+    if not counts(inquiry, offer)
+        or total >= (best?.total_cents else inquiry.purchase.cost.paid_cents()) {
+      result.is_true_of(inquiry, offer, best)
+    }
+  }
 
   var reasons = obstacles(inquiry, offer)
   if why_no_saving(inquiry.purchase, offer) is some(reason) { reasons.push(reason) }
