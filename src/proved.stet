@@ -1,6 +1,10 @@
 // Rules about several calls of the library. Nothing needs to call these.
+import ./comparison { Comparison, is_best }
+import ./eligibility { Inquiry, counts, was_available }
 import ./history { History }
 import ./ledger { Ledger, LineId }
+import ./offers { Offer }
+import ./orders { Line, Order, Purchase }
 import ./policy { Policy }
 
 // Asking twice is never paid twice.
@@ -15,4 +19,119 @@ pub fn second_claim_pays_nothing(
 
   _ = ledger.settle(id, claimed_at, policy, history)
   ledger.settle(id, claimed_at, policy, history).refund_cents == 0
+}
+
+// A buyer who claims early and again later gets just as much as one who waits.
+pub fn claiming_early_changes_no_total(
+  take ledger: Ledger,
+  id: LineId,
+  early: Moment,
+  late: Moment,
+  policy: Policy,
+  history: History,
+) -> Bool {
+  require early <= late
+  claim if succeeds { result }
+
+  spec purchase = ledger.accounts.get(id)?.purchase
+  by_waiting = ledger.preview(id, late, policy, history)
+  first = ledger.settle(id, early, policy, history)
+  second = ledger.settle(id, late, policy, history)
+  proof if purchase is some(bought) {
+    offers = history.offers_for(bought.product)
+    best_never_rises(policy, bought, offers, early, first.best, late, second.best)
+    best_never_rises(policy, bought, offers, late, by_waiting.best, late, second.best)
+    best_never_rises(policy, bought, offers, late, second.best, late, by_waiting.best)
+  }
+
+  second.refund_cents == by_waiting.refund_cents - first.refund_cents
+}
+
+proof fn best_never_rises(
+  policy: Policy,
+  purchase: Purchase,
+  offers: [Offer],
+  early: Moment,
+  early_best: Comparison?,
+  late: Moment,
+  late_best: Comparison?,
+) {
+  spec before = Inquiry { policy, purchase, claimed_at: early }
+  spec after = Inquiry { policy, purchase, claimed_at: late }
+
+  require early <= late, is_best(before, offers, early_best), is_best(after, offers, late_best)
+
+  claim if early_best is some(was) {
+    late_best is some(now) and now.total_cents <= was.total_cents
+  }
+
+  prove every offer in offers {
+    every moment: Moment {
+      if was_available(before, offer, moment) { was_available(after, offer, moment) }
+    }
+  }
+
+  prove every offer in offers {
+    if counts(before, offer) { counts(after, offer) }
+  }
+}
+
+// This follows a line all the way from its order and the list of offers to the money.
+pub fn no_refund_without_a_drop(
+  take ledger: Ledger,
+  order: Order,
+  line_index: Size,
+  claimed_at: Moment,
+  policy: Policy,
+  offers: [Offer],
+) -> Int {
+  require line_index < order.lines.size
+  claim if succeeds and result > 0 {
+    any offer in offers {
+      could_earn(offer, order, order.lines[line_index], claimed_at, result)
+    }
+  }
+
+  line = order.lines[line_index]
+  id = LineId { order: order.id, line: line.id }
+  history = History.new(offers)
+  ledger.add_order(order)
+  spec purchase = ledger.accounts[id].purchase
+  prove purchase.is_for(order, line)
+  refund_cents = ledger.settle(id, claimed_at, policy, history).refund_cents
+  spec inquiry = Inquiry { policy, purchase, claimed_at }
+  spec alike = history.offers_for(line.product)
+  prove every offer in alike { offer.product == line.product and offers.has(offer) }
+  prove every offer in alike {
+    if counts(inquiry, offer)
+        and refund_cents <= purchase.cost.paid_cents() - offer.total_cents(purchase) {
+      could_earn(offer, order, line, claimed_at, refund_cents)
+    }
+  } by {
+    saving_needs_a_drop(order, line, purchase, offer)
+  }
+
+  refund_cents
+}
+
+// The offer is for the line's own product, and was advertised between the order and the claim.
+// Unless its price per unit is lower, the refund is no more than the order's delivery charge.
+spec fn could_earn(offer: Offer, order: Order, line: Line, claimed_at: Moment, cents: Int) -> Bool {
+  offer.product == line.product
+    and offer.starts_at <= claimed_at
+    and (offer.ends_at is not some(end) or order.placed_at < end)
+    and (is_drop(offer, line) or cents <= order.delivery_cents)
+}
+
+spec fn is_drop(offer: Offer, line: Line) -> Bool {
+  offer.price_cents * line.pack_size < line.price_cents * offer.pack_size
+}
+
+proof fn saving_needs_a_drop(order: Order, line: Line, purchase: Purchase, offer: Offer) {
+  require order.is_valid(), order.lines.has(line), purchase.is_for(order, line)
+  claim is_drop(offer, line)
+    or purchase.cost.paid_cents() - offer.total_cents(purchase) <= order.delivery_cents
+
+  prove offer.has_lower_unit_price(purchase) == is_drop(offer, line)
+  prove purchase.cost.delivery_cents <= order.delivery_cents
 }
