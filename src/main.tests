@@ -47,6 +47,34 @@ test "refunds from an earlier run aren't paid again" with scenarios {
   })
 }
 
+test "each earlier refund and each claim goes to its own order and line" with scenarios {
+  lines = `[{"id":"1","product":"tea","category":"food","pack_size":1,"packs":1,"price_cents":900},`
+    + `{"id":"2","product":"mug","category":"kitchen","pack_size":1,"packs":1,"price_cents":500}]`
+  rest = `"buyer":{"region":"north"},"placed_at":"2027-01-01T00:00:00Z","lines":` + lines
+  input = `{"policy":{"window_days":14,"category_window_days":{"food":1}},`
+    + `"orders":[{"id":"A",`
+    + rest
+    + `},{"id":"B",`
+    + rest
+    + `}],`
+    + `"offers":[{"id":"mugs","product":"mug","seller":"us","pack_size":1,"price_cents":400,`
+    + `"delivery":"free","starts_at":"2027-01-02T00:00:00Z",`
+    + `"stock":[{"at":"2027-01-01T00:00:00Z","packs":1}]}],`
+    + `"refunds":[{"order":"B","line":"2","cents":10},{"order":"A","line":"1","cents":5},`
+    + `{"order":"B","line":"2","cents":20}],`
+    + `"claims":[{"order":"B","line":"2","at":"2027-01-04T00:00:00Z"},`
+    + `{"order":"A","line":"2","at":"2027-01-03T00:00:00Z"},`
+    + `{"order":"A","line":"1","at":"2027-01-03T00:00:00Z"}]}`
+  with_tool(() => {
+    output = run_command("", input: input).stdout
+    answers = output.lines()
+    expect answers.size == 3
+    expect answers[0].contains(`"refund_cents":70,"already_refunded_cents":30,"paid_cents":500,`)
+    expect answers[1].contains(`"refund_cents":100,"already_refunded_cents":0,"paid_cents":500,`)
+    expect answers[2].contains(`"refused":"too_late"`)
+  })
+}
+
 test "bad input is named, and nothing is decided" with scenarios {
   (original, replacement, message) = each(
     (
