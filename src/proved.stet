@@ -1,6 +1,6 @@
 // Rules about several calls of the library. Nothing needs to call these.
 import ./comparison { Comparison, is_best }
-import ./eligibility { Inquiry, counts, was_available }
+import ./eligibility { Inquiry, counts }
 import ./history { History }
 import ./ledger { Ledger, LineId }
 import ./offers { Offer }
@@ -40,8 +40,6 @@ pub fn claiming_early_changes_no_total(
   proof if purchase is some(bought) {
     offers = history.offers_for(bought.product)
     best_never_rises(policy, bought, offers, early, first.best, late, second.best)
-    best_never_rises(policy, bought, offers, late, by_waiting.best, late, second.best)
-    best_never_rises(policy, bought, offers, late, second.best, late, by_waiting.best)
   }
 
   second.refund_cents == by_waiting.refund_cents - first.refund_cents
@@ -63,16 +61,6 @@ proof fn best_never_rises(
 
   claim if early_best is some(was) {
     late_best is some(now) and now.total_cents <= was.total_cents
-  }
-
-  prove every offer in offers {
-    every moment: Moment {
-      if was_available(before, offer, moment) { was_available(after, offer, moment) }
-    }
-  }
-
-  prove every offer in offers {
-    if counts(before, offer) { counts(after, offer) }
   }
 }
 
