@@ -6,6 +6,7 @@ SPEC.md is silent on these. Each has the answer that the program gives today.
 - **Is delivery part of "the cents paid" for a line?** Yes. Both sides are compared as delivered, so a rival's free delivery can earn a refund at the same shelf price.
 - **Would the buyer's coupon have applied to the later offer too?** No. The offer has to beat the price after coupons.
 - **What is "that quantity" when an order has one product on several lines?** All of it. Minimums, limits and stock are tested against the order's total, so that splitting a line can't get around a limit. Separate orders are judged separately.
+- **What does a window of 0 days mean?** No offer counts, though a claim in the grace days is still decided. An offer that was already running is rejected as `empty_window`.
 
 ## Rules that must always hold
 1. An offer counts only if it was in stock, within the window and open to that buyer at that quantity, and the policy doesn't exclude it.
@@ -13,7 +14,8 @@ SPEC.md is silent on these. Each has the answer that the program gives today.
 3. A repeated claim pays only the further drop.
 4. Total refunds on a line never exceed the cents paid for it.
 5. What an order's lines are said to have cost adds up to what the buyer paid, so no coupon is refunded as cash.
-6. Every cheaper-looking offer that wasn't used comes with a true reason.
+6. Every cheaper-looking offer that wasn't used comes with a true reason. No false reason is given, and no other offer is listed.
+7. The figures in a decision are the claimed line's own, and agree with its refund.
 
 ## Other rules
 - A window starts at the moment of purchase, and a day is 24 hours. A window, an offer and the time to claim each include their start and not their end.
@@ -23,6 +25,7 @@ SPEC.md is silent on these. Each has the answer that the program gives today.
 - An order's coupon and delivery are shared by the lines' values after their own coupons. Odd cents go to the largest remainders, then to the earlier line. If every line is free, they share equally.
 - An offer looks cheaper if its price per unit is below the line's shelf price per unit, or its delivered total is below what was paid.
 - Of two equally cheap offers, the one listed first is the best.
+- The best offer's `packs` cover the claimed line alone. Its `available_at` is the first moment that counts at which it had stock for the order's total of the product.
 - Any recorded refund counts against later claims, even one for a return, and a return doesn't lower the quantity that's compared. Money is never taken back.
 - Ids and names match exactly, including case. An offer's empty list of regions or groups admits nobody.
 - An unknown JSON field, a repeated id, or an order whose cents or units don't fit in 64 bits is bad input.

@@ -68,19 +68,24 @@ pub fn refund_due(order: Order, offers: [Offer], now: Moment) -> Int {
 `settle` records the refund in the ledger, and `preview` gives the same decision without recording it. Build a new `History` when the offers change.
 
 ## What's proved, and what's tested
-Proved of the library, for every input:
-- The best offer was in stock, within the window, open to the buyer at that quantity and not excluded. No such offer for the product is cheaper, and one is found whenever any beats what was paid.
-- A claim pays exactly the further drop, so the same claim made again pays nothing. The ledger never forgets a refund.
-- Total refunds on a line never exceed the cents paid for it.
-- If an order is accepted, the amounts worked out for its lines add up to what the buyer was charged.
-- Every other offer that looks cheaper is listed with a reason.
-- Settling a claim changes no other line, changes nothing if it's refused, and never panics.
+Proved of the library's `Ledger` and `History`, for every input:
+- **Orders.** An order is accepted exactly if its id is new, it has lines with different ids, its goods cover its coupons, and its cents and units fit in 64 bits. Each line is filed under its own id, with its own product, category, units and price, and with shares of the order's coupon and delivery that are less than a cent from exact.
+- **The cap.** Total refunds on a line never exceed the cents paid for it, and those amounts add up to what the buyer was charged for the order. The ledger never forgets a refund.
+- **Refusals.** A claim is refused exactly if its line is unknown, its goods are excluded, or it comes before the purchase or after the window and the grace days. The first of those is the one named. A window is as long as the policy says for the line's category, up to about 36,000 years.
+- **The best offer** is for the line's product, and was in stock, within the window, open to the buyer at that quantity and not excluded. Its total is the whole packs that cover the line, plus its delivery for that line alone. No such offer is cheaper, a tie goes to the first, and one is found whenever any beats what was paid.
+- **The refund** is exactly the further drop. So the same claim made again pays nothing, and if the offers and the policy stay the same, claiming early and again later pays as much in all as waiting. Without a lower price per unit, a refund is never more than the order's delivery charge.
+- **A decision's figures** are the line's and the best offer's own, their parts add up, and the formula above gives the refund from them.
+- **Rejections.** The offers listed are exactly the product's others that look cheaper. Each has its true total and at least one reason, and every reason is true. Of the first three rows of reasons above, all that apply are given.
+- **Safety.** Adding an order, recording a refund or settling a claim changes no other line, and changes nothing if it's refused. Neither they nor building a history can panic, unless memory runs out.
 
-Only tested, by examples and in part against a slow model:
-- Which orders are accepted, each line's own quantities and shares, and filing them under the right line.
-- An offer's delivered total, and whether it looks cheaper.
-- The length of a window, the deadline for claims, and which goods are excluded.
-- Which reasons an offer is given, and the other details in an answer.
-- The command and its JSON. It decides 200,000 claims over 100,000 offers in about a second.
+The proofs stop at the library's calls, and take the orders, offers, earlier refunds and times that it's given as true.
+
+Only tested:
+- Which lines get the odd cents of a coupon or a delivery charge.
+- The order of an offer's reasons, and that one about its timing or its price is given when it has other reasons too.
+- Which error a refused order, refund or history gets.
+- The command and its JSON, including that it passes each refund and claim to the right line. It decides 200,000 claims over 100,000 offers in about a second.
+
+Whole decisions are also compared with a slow model (src/model.tests), over runs of claims and refunds on orders of up to four lines.
 
 Numbers' ranges, an offer's dates and limits, and the order of its stock levels are checked at run time. Bad JSON is refused, and building such a value in code panics.
