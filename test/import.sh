@@ -1,0 +1,39 @@
+#!/bin/sh
+# Adds the library to a separate project, and runs README.md's example there.
+set -eu
+
+library=$(cd "$(dirname "$0")/.." && pwd)
+scratch=$(mktemp -d)
+trap 'rm -rf "$scratch"' EXIT
+stet new "$scratch/shop" tool empty
+cd "$scratch/shop"
+stet add "$library" shop/price_drop
+
+sed -n '/^```stet$/,/^```$/p' "$library/README.md" | grep -v '^```' > src/example.stet
+cat > src/main.stet <<'END'
+import json
+import shop/price_drop { Buyer, Charge, Line, Offer, Order, StockLevel }
+import ./example
+
+fn main() {
+  now = Moment.from_seconds(1_798_761_600)
+  tea = Line { id: "1", product: "tea", category: "food", pack_size: 6, packs: 2, price_cents: 900 }
+  order = Order { id: "A", buyer: Buyer { region: "north" }, placed_at: now, lines: [tea] }
+  offer = Offer {
+    id: "sale",
+    product: "tea",
+    seller: "rival",
+    pack_size: 6,
+    price_cents: 700,
+    delivery: :charged(Charge { cents: 100 }),
+    starts_at: now,
+    stock: [StockLevel { at: now, packs: 2 }],
+  }
+
+  received = json.decode_strict<Order>(json.encode(order))
+  Console.print("{example.refund_due(received, [offer], now)}")
+}
+END
+
+refund=$(stet run src/main.stet)
+[ "$refund" = 150 ] || { echo "expected a refund of 150, but got: $refund"; exit 1; }
