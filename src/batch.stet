@@ -1,11 +1,6 @@
 // The command's input and output: a JSON document that's run through a new ledger.
 import json { Json }
-import ./amounts { Cents }
-import ./history { History }
-import ./ledger { Decision, Ledger, LineId, Refusal }
-import ./offers { Offer }
-import ./orders { Order }
-import ./policy { Policy }
+import price_drop { Cents, Decision, History, Ledger, LineId, Offer, Order, Policy, Refusal }
 
 data Batch is Json {
   policy: Policy,
