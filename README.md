@@ -10,8 +10,8 @@ NOTES.md has the choices that the spec left open.
 
 ## The command
 
-    stet build
-    tmp/main --pretty examples/coffee.json
+    stet build src/price-drop/main.stet -o tmp/price-drop
+    tmp/price-drop --pretty examples/coffee.json
 
 It reads one JSON document, from a file or standard input, and prints a JSON answer for each claim, in order. Without `--pretty`, each is one line. In the example, the first claim is paid 150 cents, the second a further 391 once a rival restocks, and the third is too late.
 
@@ -48,14 +48,10 @@ A claim is either `refused`, as `unknown_line`, `excluded_goods`, `before_purcha
 | `beaten` | counts, but the best is at least as cheap |
 
 ## The library
-It's the modules in src/ other than main and batch. They read no files and no clock. Build an `Order`, `Offer`s and a `Policy` with the fields above, and then:
+Add it to your project with `stet add DIR shop/price_drop`, where DIR is this folder. [price_drop.stet](price_drop.stet) lists its types. It reads no files and no clock. Build an `Order`, `Offer`s and a `Policy` with the fields above, and then:
 
 ```stet
-import ./history { History }
-import ./ledger { Ledger, LineId }
-import ./offers { Offer }
-import ./orders { Order }
-import ./policy { Policy }
+import shop/price_drop { History, Ledger, LineId, Offer, Order, Policy }
 
 pub fn refund_due(order: Order, offers: [Offer], now: Moment) -> Int {
   var ledger = Ledger.new()

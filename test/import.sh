@@ -2,7 +2,7 @@
 # Adds the library to a separate project, and runs README.md's example there.
 set -eu
 
-library=$(cd "$(dirname "$0")/.." && pwd)
+library=$PWD
 scratch=$(mktemp -d)
 trap 'rm -rf "$scratch"' EXIT
 stet new "$scratch/shop" tool empty

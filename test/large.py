@@ -3,6 +3,7 @@
 import json
 import os
 import subprocess
+import tempfile
 
 LINES, PRODUCTS, DAYS = 100_000, 10_000, 10
 
@@ -34,10 +35,10 @@ claims = [
     for today in (3, DAYS) for line in range(LINES)]
 
 batch = dict(policy=dict(window_days=14), orders=list(orders.values()), offers=offers, claims=claims)
-with open("large.json", "w") as file:
+with tempfile.NamedTemporaryFile("w") as file:
     file.write(json.dumps(batch))
-
-with subprocess.Popen([os.environ["PROGRAM"], "large.json"], stdout=subprocess.PIPE) as program:
-    refunds = [json.loads(answer)["decision"]["refund_cents"] for answer in program.stdout]
+    file.flush()
+    with subprocess.Popen([os.environ["PROGRAM"], file.name], stdout=subprocess.PIPE) as program:
+        refunds = [json.loads(answer)["decision"]["refund_cents"] for answer in program.stdout]
 assert program.returncode == 0
 assert refunds == [60] * LINES + [140] * LINES

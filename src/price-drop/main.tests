@@ -1,7 +1,7 @@
 // These tests run the real main on a simulated machine.
 import server/scenarios { CommandResult, run_command, start_command }
 
-const example: [u8] = embed "../examples/coffee.json"
+const example: [u8] = embed "../../examples/coffee.json"
 
 fn with_tool(scene: fn()) {
   scenarios.run(main, autostart: false, files: [("coffee.json", example.utf8_lossy())], scene)

@@ -1,0 +1,47 @@
+// Decides refunds under a store's promise to match later price drops. Add orders to a `Ledger`, and
+// settle each claim against a `Policy` and a `History` of offers.
+
+pub module
+
+import ./src/amounts
+import ./src/comparison
+import ./src/eligibility
+import ./src/history
+import ./src/ledger
+import ./src/offers
+import ./src/orders
+import ./src/policy
+import ./src/rejections
+
+pub type Ledger = ledger.Ledger
+pub type LineId = ledger.LineId
+pub type Account = ledger.Account
+pub type Purchase = orders.Purchase
+pub type RefundError = ledger.RefundError
+
+pub type Order = orders.Order
+pub type Buyer = orders.Buyer
+pub type Line = orders.Line
+pub type OrderError = orders.OrderError
+
+pub type History = history.History
+pub type Offer = offers.Offer
+pub type Delivery = offers.Delivery
+pub type Charge = offers.Charge
+pub type StockHistory = offers.StockHistory
+pub type StockLevel = offers.StockLevel
+pub type RepeatedOffer = history.RepeatedOffer
+
+pub type Policy = policy.Policy
+
+pub type Decision = ledger.Decision
+pub type Cost = orders.Cost
+pub type Comparison = comparison.Comparison
+pub type Rejection = rejections.Rejection
+pub type Reason = eligibility.Reason
+pub type Refusal = ledger.Refusal
+
+pub type Cents = amounts.Cents
+pub type Quantity = amounts.Quantity
+pub type PacksInStock = offers.PacksInStock
+pub type Days = policy.Days
