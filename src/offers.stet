@@ -39,16 +39,16 @@ pub type StockHistory = List<StockLevel>
 pub data StockLevel { at: Moment, packs: PacksInStock }
 pub type PacksInStock = Int where it >= 0
 
-pub fn Offer.serves_region_of(self, buyer: Buyer) -> Bool {
+internal fn Offer.serves_region_of(self, buyer: Buyer) -> Bool {
   if @regions is some(regions) { regions.has(buyer.region) } else { true }
 }
 
-pub fn Offer.admits_group_of(self, buyer: Buyer) -> Bool {
+internal fn Offer.admits_group_of(self, buyer: Buyer) -> Bool {
   if @groups is some(groups) { groups.any(group => buyer.groups.has(group)) } else { true }
 }
 
 // The fewest whole packs that hold this many units.
-pub fn Offer.packs_for(self, units: Quantity) -> Quantity {
+internal fn Offer.packs_for(self, units: Quantity) -> Quantity {
   claim (result - 1) * @pack_size < units <= result * @pack_size
 
   units.ceil_div(@pack_size)
@@ -71,7 +71,7 @@ spec fn Offer.is_level_at(self, i: Int, moment: Moment) -> Bool {
 }
 
 // Returns the first moment, from `since` on, at which that many packs could have been bought.
-pub fn Offer.first_supply(self, packs: Quantity, since: Moment) -> Moment? {
+internal fn Offer.first_supply(self, packs: Quantity, since: Moment) -> Moment? {
   claim if result is some(first) { since <= first and @could_supply(packs, first) }
   claim every moment: Moment {
     if since <= moment and @could_supply(packs, moment) {
@@ -91,7 +91,7 @@ pub fn Offer.first_supply(self, packs: Quantity, since: Moment) -> Moment? {
 
 // The price of the whole packs that would replace the purchase. It's an i128 so that one absurdly
 // dear offer just loses, and doesn't stop a claim from being decided.
-pub fn Offer.goods_cents(self, purchase: Purchase) -> i128 {
+internal fn Offer.goods_cents(self, purchase: Purchase) -> i128 {
   claim result == purchase.units.ceil_div(@pack_size) * @price_cents
 
   // The store never matches less than the advertised price per unit, and the buyer is never charged
@@ -104,7 +104,7 @@ pub fn Offer.goods_cents(self, purchase: Purchase) -> i128 {
   i128(@packs_for(purchase.units)) * @price_cents
 }
 
-pub fn Offer.delivery_cents(self, purchase: Purchase) -> Cents {
+internal fn Offer.delivery_cents(self, purchase: Purchase) -> Cents {
   claim if @delivery is :free { result == 0 }
   claim if @delivery is :as_ordered { result == purchase.cost.delivery_cents }
 
@@ -128,7 +128,7 @@ pub fn Offer.delivery_cents(self, purchase: Purchase) -> Cents {
   }
 }
 
-pub fn Offer.total_cents(self, purchase: Purchase) -> i128 {
+internal fn Offer.total_cents(self, purchase: Purchase) -> i128 {
   claim result == purchase.units.ceil_div(@pack_size) * @price_cents + @delivery_cents(purchase)
 
   // If the price per unit hasn't dropped, the most that an offer can save is the delivery.
@@ -144,7 +144,7 @@ pub spec fn Offer.has_lower_unit_price(self, purchase: Purchase) -> Bool {
 }
 
 // Whether the offer is cheaper by its advertised price per unit, or by its delivered total.
-pub fn Offer.looks_cheaper(self, purchase: Purchase) -> Bool {
+internal fn Offer.looks_cheaper(self, purchase: Purchase) -> Bool {
   claim result
     == (@has_lower_unit_price(purchase) or @total_cents(purchase) < purchase.cost.paid_cents())
 

@@ -116,7 +116,7 @@ spec fn Order.is_fair_share(self, line: Line, share: Int, amount: Int) -> Bool {
 }
 
 // Returns a purchase for each line, in the lines' order.
-pub fn Order.purchases(self) -> List<Purchase> fails OrderError {
+internal fn Order.purchases(self) -> List<Purchase> fails OrderError {
   claim never panics
   claim succeeds == @is_valid()
   claim if succeeds {

@@ -29,19 +29,19 @@ spec fn Policy.days_for(self, purchase: Purchase) -> Int {
 // No Duration is longer than 2^60 microseconds, which is about 36,000 years.
 spec fn micros_in(days: Int) -> Int { min(days * 86_400_000_000, 1 << 60) }
 
-pub fn Policy.window(self, purchase: Purchase) -> Duration {
+internal fn Policy.window(self, purchase: Purchase) -> Duration {
   claim result.micros() == micros_in(@days_for(purchase))
 
   24h * (@category_window_days.get(purchase.category) else @window_days)
 }
 
-pub fn Policy.window_has_closed(self, purchase: Purchase, moment: Moment) -> Bool {
+internal fn Policy.window_has_closed(self, purchase: Purchase, moment: Moment) -> Bool {
   claim result == ((moment - purchase.bought_at).micros() >= micros_in(@days_for(purchase)))
 
   moment - purchase.bought_at >= @window(purchase)
 }
 
-pub fn Policy.is_too_late_to_claim(self, purchase: Purchase, moment: Moment) -> Bool {
+internal fn Policy.is_too_late_to_claim(self, purchase: Purchase, moment: Moment) -> Bool {
   claim result
     == ((moment - purchase.bought_at).micros() >= micros_in(@days_for(purchase) + @grace_days))
 
@@ -51,12 +51,14 @@ pub fn Policy.is_too_late_to_claim(self, purchase: Purchase, moment: Moment) -> 
   moment - purchase.bought_at >= @window(purchase) + 24h * @grace_days
 }
 
-pub fn Policy.excludes_goods(self, purchase: Purchase) -> Bool {
+internal fn Policy.excludes_goods(self, purchase: Purchase) -> Bool {
   @excluded_products.has(purchase.product) or @excluded_categories.has(purchase.category)
 }
 
-pub fn Policy.excludes_seller(self, offer: Offer) -> Bool { @excluded_sellers.has(offer.seller) }
+internal fn Policy.excludes_seller(self, offer: Offer) -> Bool {
+  @excluded_sellers.has(offer.seller)
+}
 
-pub fn Policy.excludes_label(self, offer: Offer) -> Bool {
+internal fn Policy.excludes_label(self, offer: Offer) -> Bool {
   offer.labels.any(label => @excluded_labels.has(label))
 }
