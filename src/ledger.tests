@@ -129,6 +129,15 @@ test "each line's refunds stop at its own part of the order's charge" {
   }
 }
 
+// The buyer paid $45 for all their tea, and the least that this offer sells is six boxes for $48.
+test "a minimum that would have cost the buyer more earns no refund" {
+  history = History.new([Offer { ..sample_offer(), min_packs: 6 }])
+  decision = ledger_with(mixed_order()).preview(tea, day(2), sample_policy(), history)
+  expect decision.refund_cents == 0
+  expect decision.best is none
+  expect decision.rejected[0].reasons == [:below_minimum]
+}
+
 test "a preview shows what settling would do" {
   var ledger = ledger_with()
   preview = ledger.preview(tea, day(7), sample_policy(), falling_prices())
