@@ -45,7 +45,7 @@ pub data Purchase {
   units: Quantity,
   order_units: Quantity,  // Of this product, on all of the order's lines.
   cost: Cost,
-}
+} where units <= order_units
 
 // What a line cost, with its shares of the order's coupon and delivery charge.
 pub data Cost { shelf_cents: Cents, coupon_cents: Cents, delivery_cents: Cents }

@@ -64,6 +64,30 @@ proof fn best_never_rises(
   }
 }
 
+// The seller would have sold just the packs that the best comparison shows, at the time it shows.
+pub fn best_could_have_been_bought(
+  take ledger: Ledger,
+  id: LineId,
+  claimed_at: Moment,
+  policy: Policy,
+  history: History,
+) -> Comparison? {
+  spec accounts = (old ledger).accounts
+  claim if succeeds and result is some(best) {
+    any offer in history.offers_for(accounts[id].purchase.product) { would_sell(offer, best) }
+  }
+
+  ledger.settle(id, claimed_at, policy, history).best
+}
+
+spec fn would_sell(offer: Offer, best: Comparison) -> Bool {
+  offer.id == best.offer
+    and best.goods_cents == best.packs * offer.price_cents
+    and offer.min_packs <= best.packs
+    and (offer.max_packs is not some(most) or best.packs <= most)
+    and offer.could_supply(best.packs, best.available_at)
+}
+
 // This follows a line all the way from its order and the list of offers to the money.
 pub fn no_refund_without_a_drop(
   take ledger: Ledger,
