@@ -5,12 +5,12 @@ SPEC.md is silent on these. Each has the answer that the program gives today.
 - **Is a larger pack prorated?** No. An offer costs the whole packs that cover what was bought, since nobody can buy part of one. So a drum of 1,000 with a low unit price doesn't beat a box of 10.
 - **Is delivery part of "the cents paid" for a line?** Yes. Both sides are compared as delivered, so a rival's free delivery can earn a refund at the same shelf price.
 - **Would the buyer's coupon have applied to the later offer too?** No. The offer has to beat the price after coupons.
-- **What is "that quantity" when an order has one product on several lines?** All of it. Minimums, limits and stock are tested against the order's total, so that splitting a line can't get around a limit. Separate orders are judged separately.
+- **What is "that quantity" when an order has one product on several lines?** Each line is priced alone, so it has to reach a minimum alone. Limits and stock are tested against the order's total, so that splitting a line can't get around them. This can cost the buyer: two lines of 2 boxes miss a minimum of 4 that one line of 4 would meet, and a free sample counts toward a limit. The alternative is to price those lines together, and share one refund among them. Separate orders are judged separately.
 - **What does a window of 0 days mean?** No offer counts, though a claim in the grace days is still decided. An offer that was already running is rejected as `empty_window`.
 
 ## Rules that must always hold
 1. An offer counts only if it was in stock, within the window and open to that buyer at that quantity, and the policy doesn't exclude it.
-2. The buyer gets the cheapest offer that counts.
+2. The buyer gets the cheapest offer that counts, and its seller would have sold just the packs that are priced.
 3. A repeated claim pays only the further drop.
 4. Total refunds on a line never exceed the cents paid for it.
 5. What an order's lines are said to have cost adds up to what the buyer paid, so no coupon is refunded as cash.

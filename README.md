@@ -38,7 +38,7 @@ A claim is either `refused`, as `unknown_line`, `excluded_goods`, `before_purcha
 |-|-|
 | `excluded_seller`, `excluded_label` | is excluded by the policy |
 | `other_region`, `not_in_group` | wasn't open to this buyer |
-| `below_minimum`, `above_limit` | wasn't open at this quantity |
+| `below_minimum`, `above_limit` | needs more packs than this line does, or allows fewer than the whole order needs |
 | `ended_before_purchase`, `after_window`, `after_claim` | ended too soon, or started too late |
 | `empty_window` | was already running, but the line's window is 0 days long |
 | `out_of_stock` | never had enough packs at a time that counts |
@@ -68,7 +68,7 @@ Proved of the library's `Ledger` and `History`, for every input:
 - **Orders.** An order is accepted exactly if its id is new, it has lines with different ids, its goods cover its coupons, and its cents and units fit in 64 bits. Each line is filed under its own id, with its own product, category, units and price, and with shares of the order's coupon and delivery that are less than a cent from exact.
 - **The cap.** Total refunds on a line never exceed the cents paid for it, and those amounts add up to what the buyer was charged for the order. The ledger never forgets a refund.
 - **Refusals.** A claim is refused exactly if its line is unknown, its goods are excluded, or it comes before the purchase or after the window and the grace days. The first of those is the one named. A window is as long as the policy says for the line's category, up to about 36,000 years.
-- **The best offer** is for the line's product, and was in stock, within the window, open to the buyer at that quantity and not excluded. Its total is the whole packs that cover the line, plus its delivery for that line alone. No such offer is cheaper, a tie goes to the first, and one is found whenever any beats what was paid.
+- **The best offer** is for the line's product, and was in stock, within the window, open to the buyer at that quantity and not excluded. Its total is the whole packs that cover the line, plus its delivery for that line alone. Those packs meet its minimum, its limit and its stock. No such offer is cheaper, a tie goes to the first, and one is found whenever any beats what was paid.
 - **The refund** is exactly the further drop. So the same claim made again pays nothing, and if the offers and the policy stay the same, claiming early and again later pays as much in all as waiting. Without a lower price per unit, a refund is never more than the order's delivery charge.
 - **A decision's figures** are the line's and the best offer's own, their parts add up, and the formula above gives the refund from them.
 - **Rejections.** The offers listed are exactly the product's others that look cheaper. Each has its true total and at least one reason, and every reason is true. Of the first three rows of reasons above, all that apply are given.

@@ -36,7 +36,7 @@ pub spec fn is_open(inquiry: Inquiry, offer: Offer) -> Bool {
     and every label in offer.labels { not inquiry.policy.excluded_labels.has(label) }
     and (offer.regions is not some(regions) or regions.has(buyer.region))
     and (offer.groups is not some(groups) or any group in groups { buyer.groups.has(group) })
-    and offer.min_packs <= packs_wanted(inquiry, offer)
+    and offer.min_packs <= packs_priced(inquiry, offer)
     and (offer.max_packs is not some(most) or packs_wanted(inquiry, offer) <= most)
 }
 
@@ -49,6 +49,12 @@ spec fn is_in_time(inquiry: Inquiry, moment: Moment) -> Bool {
     and moment - inquiry.purchase.bought_at < inquiry.policy.window(inquiry.purchase)
 }
 
+// Only the packs that the comparison pays for count toward a minimum.
+spec fn packs_priced(inquiry: Inquiry, offer: Offer) -> Int {
+  inquiry.purchase.units.ceil_div(offer.pack_size)
+}
+
+// A limit and the stock have to cover all of the order's lines, since each of them may be claimed.
 spec fn packs_wanted(inquiry: Inquiry, offer: Offer) -> Int {
   inquiry.purchase.order_units.ceil_div(offer.pack_size)
 }
@@ -62,7 +68,7 @@ pub spec fn is_unmet_term(inquiry: Inquiry, offer: Offer, reason: Reason) -> Boo
     :other_region => offer.regions is some(regions) and not regions.has(purchase.buyer.region)
     :not_in_group => offer.groups is some(groups)
       and every group in groups { not purchase.buyer.groups.has(group) }
-    :below_minimum => packs_wanted(inquiry, offer) < offer.min_packs
+    :below_minimum => packs_priced(inquiry, offer) < offer.min_packs
     :above_limit => offer.max_packs is some(most) and packs_wanted(inquiry, offer) > most
     else => false
   }
@@ -104,14 +110,15 @@ fn unmet_terms(inquiry: Inquiry, offer: Offer) -> List<Reason> {
   claim result.is_empty() == is_open(inquiry, offer)
   claim every reason: Reason { result.has(reason) == is_unmet_term(inquiry, offer, reason) }
 
-  packs = offer.packs_for(inquiry.purchase.order_units)
+  line_packs = offer.packs_for(inquiry.purchase.units)
+  order_packs = offer.packs_for(inquiry.purchase.order_units)
   var reasons = List<Reason>()
   if inquiry.policy.excludes_seller(offer) { reasons.push(:excluded_seller) }
   if inquiry.policy.excludes_label(offer) { reasons.push(:excluded_label) }
   if not offer.serves_region_of(inquiry.purchase.buyer) { reasons.push(:other_region) }
   if not offer.admits_group_of(inquiry.purchase.buyer) { reasons.push(:not_in_group) }
-  if packs < offer.min_packs { reasons.push(:below_minimum) }
-  if offer.max_packs is some(most) and packs > most { reasons.push(:above_limit) }
+  if line_packs < offer.min_packs { reasons.push(:below_minimum) }
+  if offer.max_packs is some(most) and order_packs > most { reasons.push(:above_limit) }
   reasons
 }
 

@@ -39,7 +39,12 @@ test "splitting a product over two lines doesn't get around a limit or a short s
   split = Order { ..sample_order(), lines: [sample_line(), sample_line()] }
   expect judge(Offer { ..sample_offer(), max_packs: 2 }, split) == [:above_limit]
   expect judge(Offer { ..sample_offer(), stock: [stock_on(0, 2)] }, split) == [:out_of_stock]
-  expect judge(Offer { ..sample_offer(), min_packs: 4 }, split) == []
+}
+
+test "a line has to reach a minimum by itself" {
+  split = Order { ..sample_order(), lines: [sample_line(), sample_line()] }
+  expect judge(Offer { ..sample_offer(), min_packs: 2 }, split) == []
+  expect judge(Offer { ..sample_offer(), min_packs: each(3, 4) }, split) == [:below_minimum]
 }
 
 test "an offer has to overlap the window, and begin by the time of the claim" {

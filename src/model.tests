@@ -200,7 +200,7 @@ fn Model.obstacles(self, offer: Offer, claim_day: Int) -> List<Reason> {
   if offer.labels.has("clearance") { reasons.push(:excluded_label) }
   if offer.regions is some(regions) and not regions.has("north") { reasons.push(:other_region) }
   if offer.groups is some(groups) and not groups.has("students") { reasons.push(:not_in_group) }
-  if packs < offer.min_packs { reasons.push(:below_minimum) }
+  if @packs(offer) < offer.min_packs { reasons.push(:below_minimum) }
   if packs > (offer.max_packs else packs) { reasons.push(:above_limit) }
 
   if offer.ends_at is some(end) and end <= day(0) {
