@@ -131,8 +131,9 @@ pub fn first_available(inquiry: Inquiry, offer: Offer) -> Moment? {
   }
 
   purchase = inquiry.purchase
-  first = try offer.first_supply(offer.packs_for(purchase.order_units), purchase.bought_at)
-  if first > inquiry.claimed_at or inquiry.policy.window_has_closed(purchase, first) { return none }
+  packs = offer.packs_for(purchase.order_units)
+  first = try offer.first_supply(packs, purchase.bought_at, inquiry.claimed_at)
+  if inquiry.policy.window_has_closed(purchase, first) { return none }
   first
 }
 

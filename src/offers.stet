@@ -70,17 +70,21 @@ spec fn Offer.is_level_at(self, i: Int, moment: Moment) -> Bool {
     and (i + 1 == @stock.size or moment < @stock[i + 1].at)
 }
 
-// Returns the first moment, from `since` on, at which that many packs could have been bought.
-internal fn Offer.first_supply(self, packs: Quantity, since: Moment) -> Moment? {
-  claim if result is some(first) { since <= first and @could_supply(packs, first) }
+// Returns the first moment in `since..=until` at which that many packs could have been bought.
+internal fn Offer.first_supply(self, packs: Quantity, since: Moment, until: Moment) -> Moment? {
+  claim if result is some(first) { since <= first <= until and @could_supply(packs, first) }
   claim every moment: Moment {
-    if since <= moment and @could_supply(packs, moment) {
+    if since <= moment <= until and @could_supply(packs, moment) {
       result is some(first) and first <= moment
     }
   }
 
-  for i, level in @stock {
-    moment = max(level.at, max(since, @starts_at))
+  start = max(since, @starts_at)
+  levels_by_start = @stock.partition_point(level => level.at <= start)
+  for i in max(levels_by_start - 1, 0)..@stock.size {
+    level = @stock[i]
+    moment = max(level.at, start)
+    if moment > until { return none }
     if @ends_at is some(end) and moment >= end { return none }
     is_superseded = @stock.get(i + 1) is some(next) and next.at <= moment
     if level.packs >= packs and not is_superseded { return moment }

@@ -42,15 +42,18 @@ test "an offer supplies packs only while it's advertised and has enough" {
     stock: [stock_on(0, 50), stock_on(2, 1), stock_on(4, 0), stock_on(6, 5), stock_on(9, 50)],
   }
 
-  expect offer.first_supply(1, day(0)) == day(2)
-  expect offer.first_supply(1, day(3)) == day(3)
-  expect offer.first_supply(1, day(4)) == day(6)
-  expect offer.first_supply(5, day(0)) == day(6)
-  expect offer.first_supply(6, day(0)) is none
-  expect offer.first_supply(1, day(9)) is none
+  expect offer.first_supply(1, day(0), day(20)) == day(2)
+  expect offer.first_supply(1, day(3), day(20)) == day(3)
+  expect offer.first_supply(1, day(4), day(20)) == day(6)
+  expect offer.first_supply(5, day(0), day(20)) == day(6)
+  expect offer.first_supply(5, day(0), day(6)) == day(6)
+  expect offer.first_supply(5, day(0), day(6) - 1us) is none
+  expect offer.first_supply(6, day(0), day(20)) is none
+  expect offer.first_supply(1, day(9), day(20)) is none
 }
 
 test "there's no stock until a level is recorded" {
-  expect Offer { ..sample_offer(), stock: [] }.first_supply(1, day(0)) is none
-  expect Offer { ..sample_offer(), stock: [stock_on(5, 1)] }.first_supply(1, day(0)) == day(5)
+  expect Offer { ..sample_offer(), stock: [] }.first_supply(1, day(0), day(20)) is none
+  expect Offer { ..sample_offer(), stock: [stock_on(5, 1)] }.first_supply(1, day(0), day(20))
+    == day(5)
 }
