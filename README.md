@@ -15,7 +15,7 @@ NOTES.md has the choices that the spec left open.
 
 It reads one JSON document, from a file or standard input, and prints a JSON answer for each claim, in order. Without `--pretty`, each is one line. In the example, the first claim is paid 150 cents, the second a further 391 once a rival restocks, and the third is too late.
 
-The command saves nothing, so **list what earlier runs paid in `refunds`**. It exits with 1 for bad input, having decided nothing, 2 for a wrong option or an unreadable file, and 3 if output was lost.
+The command saves nothing, so **list what earlier runs paid in `refunds`**. It exits with 1 for bad input, having decided nothing, 2 for a wrong option or an unreadable file, 3 if output couldn't be written, and 141 if its reader went away.
 
 ### Input
 Start from [examples/coffee.json](examples/coffee.json). Fields in brackets are optional. Money is in whole cents, and times are RFC 3339. Give all of a product's pack sizes in one unit, such as grams.
@@ -78,9 +78,10 @@ The proofs stop at the library's calls, and take the orders, offers, earlier ref
 
 Only tested:
 - Which lines get the odd cents of a coupon or a delivery charge.
-- The order of an offer's reasons, and that one about its timing or its price is given when it has other reasons too.
+- The order of an offer's reasons, that none is repeated, and that one about its timing or its price is given when it has other reasons too.
 - Which error a refused order, refund or history gets.
-- The command and its JSON, including that it passes each refund and claim to the right line. It decides 200,000 claims over 100,000 offers in about a second.
+- The command and its JSON, including that it passes each refund and claim to the right line.
+- Speed. It decides 200,000 claims over 10,000 products with ten offers each in about a second. Each claim reads all of its product's offers, even old ones, and the policy's lists of exclusions. Each line keeps its own copy of the order's id and buyer.
 
 Whole decisions are also compared with a slow model (src/model.tests), over runs of claims and refunds on orders of up to four lines.
 
