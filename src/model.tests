@@ -131,19 +131,39 @@ fn model_cost(order: Order, at: Int) -> Cost {
   }
 }
 
-// One line of an order, as the model sees it.
-data Model { line: Line, order_units: Int, cost: Cost, refunded_cents: Int = 0 }
+// One line of an order, as the model sees it. `units` and `cost` cover all the lines alike to it.
+data Model {
+  line: Line,
+  own_cost: Cost,
+  units: Int,
+  cost: Cost,
+  order_units: Int,
+  refunded_cents: Int = 0,
+}
 
 fn Model.new(order: Order, at: Int) -> Model {
   line = order.lines[at]
-  alike = order.lines.filter(other => other.product == line.product)
-  order_units = alike.sum(other => other.packs * other.pack_size)
-  Model { line, order_units, cost: model_cost(order, at) }
+  var units = 0, order_units = 0, costs = List<Cost>()
+  for other_at, other in order.lines {
+    if other.product != line.product { continue }
+    order_units += other.packs * other.pack_size
+    if other.category != line.category or other.pack_size != line.pack_size { continue }
+    units += other.packs * other.pack_size
+    costs.push(model_cost(order, other_at))
+  }
+
+  cost = Cost {
+    shelf_cents: costs.sum(each => each.shelf_cents),
+    coupon_cents: costs.sum(each => each.coupon_cents),
+    delivery_cents: costs.sum(each => each.delivery_cents),
+  }
+
+  Model { line, own_cost: model_cost(order, at), units, cost, order_units }
 }
 
-fn Model.paid(self) -> Int {
-  @cost.shelf_cents - @cost.coupon_cents + @cost.delivery_cents
-}
+fn model_paid(cost: Cost) -> Int { cost.shelf_cents - cost.coupon_cents + cost.delivery_cents }
+
+fn Model.paid(self) -> Int { model_paid(@cost) }
 
 fn Model.window(self) -> Int {
   if @line.category == "fresh" { fresh_window_days } else { window_days }
@@ -162,7 +182,7 @@ fn count_packs(offer: Offer, units: Int) -> Int {
   packs
 }
 
-fn Model.packs(self, offer: Offer) -> Int { count_packs(offer, @line.packs * @line.pack_size) }
+fn Model.packs(self, offer: Offer) -> Int { count_packs(offer, @units) }
 
 fn Model.goods(self, offer: Offer) -> Int { @packs(offer) * offer.price_cents }
 
@@ -178,8 +198,7 @@ fn Model.delivery(self, offer: Offer) -> Int {
 fn Model.total(self, offer: Offer) -> Int { @goods(offer) + @delivery(offer) }
 
 fn Model.looks_cheaper(self, offer: Offer) -> Bool {
-  offer.price_cents * @line.pack_size < @line.price_cents * offer.pack_size
-    or @total(offer) < @paid()
+  offer.price_cents * @units < @cost.shelf_cents * offer.pack_size or @total(offer) < @paid()
 }
 
 fn Model.first_day(self, offer: Offer, claim_day: Int) -> Int? {
@@ -255,11 +274,13 @@ fn Model.decision(self, all_offers: [Offer], claim_day: Int) -> Decision {
   rejected = offers
     .filter(offer => @looks_cheaper(offer) and offer.id != best?.offer)
     .map(offer => @rejection(offer, claim_day))
+  drop = @paid() - (best?.total_cents else @paid())
+  share = if drop == 0 { 0 } else { drop * model_paid(@own_cost) / @paid() }
   Decision {
-    refund_cents: max(@paid() - @refunded_cents - (best?.total_cents else @paid()), 0),
+    refund_cents: max(share - @refunded_cents, 0),
     already_refunded_cents: @refunded_cents,
-    paid_cents: @paid(),
-    cost: @cost,
+    paid_cents: model_paid(@own_cost),
+    cost: @own_cost,
     best,
     rejected,
   }
@@ -292,7 +313,7 @@ fn check_against_model(basket: Basket, drafts: [Draft], steps: [Step]) {
     id = LineId { order: order.id, line: order.lines[at].id }
     edit model = models[at]
     match step {
-      :refund(_, cents) => if model.refunded_cents + cents > model.paid() {
+      :refund(_, cents) => if model.refunded_cents + cents > model_paid(model.own_cost) {
         expect ledger.record_refund(id, cents) fails :more_than_paid
       } else {
         ledger.record_refund(id, cents)
@@ -343,5 +364,47 @@ test "each threshold falls where the model says" {
       draft = Draft { pack_size, price_cents: 4, start, conditions: [condition] }
       check_against_model(basket, [draft], steps)
     }
+  }
+}
+
+// Some of a purchase's packs, on a line of their own.
+data Portion { packs: Few, coupon_cents: Small }
+type FewPortions = List<Portion> where 2 <= it.size <= 4
+
+fn preview_each_line(order: Order, history: History) -> List<Decision> {
+  var ledger = Ledger.new()
+  ledger.add_order(order)
+  ledger.accounts.keys().map(id => ledger.preview(id, day(8), sample_policy(), history))
+}
+
+// This compares the ledger with itself, so it doesn't share the model's reading of the rules.
+test "spreading goods over several lines changes only the odd cents" (
+  pack_size: Few,
+  portions: FewPortions,
+  coupon_cents: Small,
+  delivery_cents: Small,
+  drafts: List<Draft>,
+) {
+  items = portions.map(portion => Item {
+    pack_size,
+    packs: portion.packs,
+    variations: [:coupon(portion.coupon_cents)],
+  })
+
+  spread = Basket { first: items[0], others: copy items[1..], coupon_cents, delivery_cents }.order()
+  one_line = Line {
+    ..spread.lines[0],
+    packs: spread.lines.sum(line => line.packs),
+    coupon_cents: spread.lines.sum(line => line.coupon_cents),
+  }
+
+  history = History.new(List.filled_by(drafts.size, at => drafts[at].offer(at)))
+  whole = preview_each_line(Order { ..spread, lines: [one_line] }, history)[0]
+  parts = preview_each_line(spread, history)
+  odd_cents = whole.refund_cents - parts.sum(decision => decision.refund_cents)
+  expect 0 <= odd_cents < parts.size
+  for decision in parts {
+    expect decision.best == whole.best
+    expect decision.rejected == whole.rejected
   }
 }
