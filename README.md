@@ -4,7 +4,15 @@ A library that decides refunds under a store's promise to match later price drop
 
     paid   = shelf price - coupons + delivery    (an order's coupon and delivery are shared among its lines)
     offer  = the whole packs that cover what was bought + its delivery
-    refund = paid - the best offer - earlier refunds, or 0 if that's negative
+    drop   = paid for the line and those alike to it - the best offer for them all, or 0 if there's none
+    share  = drop × paid for the line ÷ paid for them all, rounded down
+    refund = share - the line's earlier refunds, or 0 if that's negative
+
+Lines are **alike** if they have the same order, product, category and pack size, whatever their prices and coupons. A claim names one line, but offers are judged against that line and all those alike to it, claimed or not, as one **joint purchase**. Their units, shelf prices, coupons and delivery shares are added up, and whole packs, the minimum, free delivery, what looks cheaper and the reasons all go by those sums. An offer's delivery charge is paid once, and `as_ordered` costs the sum of their shares.
+
+A claim pays only its own line, and no other line's refunds affect it. Shares are **rounded down**, and the odd cents aren't paid: three equal lines get 333 each from a drop of 1000. A line with none alike has the whole drop as its share.
+
+**Lines that differ in pack size or category stay apart,** so a small bag's units aren't priced into a claim on a large one. An offer's limit and its stock still have to cover the order's total of the product.
 
 NOTES.md has the choices that the spec left open.
 
@@ -38,7 +46,7 @@ A claim is either `refused`, as `unknown_line`, `excluded_goods`, `before_purcha
 |-|-|
 | `excluded_seller`, `excluded_label` | is excluded by the policy |
 | `other_region`, `not_in_group` | wasn't open to this buyer |
-| `below_minimum`, `above_limit` | needs more packs than this line does, or allows fewer than the whole order needs |
+| `below_minimum`, `above_limit` | needs more packs than the joint purchase does, or allows fewer than the whole order needs |
 | `ended_before_purchase`, `after_window`, `after_claim` | ended too soon, or started too late |
 | `empty_window` | was already running, but the line's window is 0 days long |
 | `out_of_stock` | never had enough packs at a time that counts |

@@ -7,6 +7,7 @@ import ./src/amounts
 import ./src/comparison
 import ./src/eligibility
 import ./src/history
+import ./src/joint
 import ./src/ledger
 import ./src/offers
 import ./src/orders
@@ -17,6 +18,7 @@ pub type Ledger = ledger.Ledger
 pub type LineId = ledger.LineId
 pub type Account = ledger.Account
 pub type Purchase = orders.Purchase
+pub type JointPurchase = joint.JointPurchase
 pub type RefundError = ledger.RefundError
 
 pub type Order = orders.Order

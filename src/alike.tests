@@ -87,3 +87,66 @@ test "an offer has to replace a free box too" {
     expect decision.best is some(best) and (best.packs, best.total_cents) == (2, 800)
   }
 }
+
+test "shares are rounded down, and a further drop pays what they've grown by" {
+  offers = [
+    offer_at(2000, pack_size: 3),
+    Offer { ..offer_at(1999, pack_size: 3), id: "later", starts_at: day(6) },
+  ]
+  var ledger = ledger_of([boxes("1", 2), boxes("2")])
+  expect refunds(ledger.settle_all(offers)) == [666, 333]
+  later = ledger.settle_all(offers, day_number: 7)
+  expect refunds(later) == [1, 0]
+}
+
+test "an earlier refund counts only against its own line's share" {
+  jam = Line { ..boxes("3"), product: "jam" }
+  var ledger = ledger_of([boxes("1", 3), boxes("2"), jam], delivery_cents: 500)
+  ledger.record_refund(LineId { order: "A", line: "2" }, 500)
+  decisions = ledger.settle_all([Offer { ..offer_at(800), delivery: :as_ordered }])
+  expect decisions.map(each => (each.paid_cents, each.already_refunded_cents, each.refund_cents))
+    == [(3300, 0, 600), (1100, 500, 0), (1100, 0, 0)]
+  expect decisions[0].best is some(best) and (best.goods_cents, best.delivery_cents) == (3200, 400)
+}
+
+test "lines of different pack sizes stay apart, except for a limit" {
+  lines: List<Line> = [
+    Line { ..boxes("1"), pack_size: 500 },
+    Line { ..boxes("2"), pack_size: 250, price_cents: 600 },
+  ]
+  offer = offer_at(800, pack_size: 500)
+  decisions = decide(lines, [offer])
+  expect refunds(decisions) == [200, 0]
+  expect decisions[1].rejected[0].reasons == [:pack_size]
+
+  limited = decide(lines, [Offer { ..offer, max_packs: 1 }])
+  expect refunds(limited) == [0, 0]
+  expect limited[0].rejected[0].reasons == [:above_limit]
+}
+
+test "lines of different categories or orders stay apart" {
+  var ledger = ledger_of([boxes("1"), Line { ..boxes("2"), category: "gifts" }])
+  ledger.add_order(Order { ..sample_order(), id: "B", lines: [boxes("1")] })
+  decisions = ledger.settle_all([Offer { ..offer_at(800), min_packs: 2 }])
+  expect refunds(decisions) == [0, 0, 0]
+}
+
+test "lines at different prices share the drop by what was paid for them" {
+  lines: List<Line> = [
+    Line { ..boxes("1"), price_cents: 1500 },
+    Line { ..boxes("2"), price_cents: 500 },
+  ]
+  expect refunds(decide(lines, [offer_at(800)])) == [300, 100]
+  expect decide(lines, [offer_at(1200)]).all(each => each.best is none and each.rejected == [])
+}
+
+test "alike lines that were all free get nothing" {
+  gifts = ["1", "2"].map(id => Line { ..boxes(id), price_cents: 0 })
+  expect refunds(decide(gifts, [offer_at(0)])) == [0, 0]
+}
+
+test "the largest shares are exact" {
+  lines = ["1", "2"].map(id => Line { ..boxes(id), price_cents: 4_000_000_000_000_000_000 })
+  expect refunds(decide(lines, [offer_at(1_000_000_000_000_000_001, pack_size: 2)]))
+    == [3_499_999_999_999_999_999, 3_499_999_999_999_999_999]
+}

@@ -1,4 +1,4 @@
-// Finds the best of a product's offers for one purchase.
+// Finds the best of a product's offers for one joint purchase.
 import ./amounts { Cents, Quantity }
 import ./eligibility { Inquiry, counts, first_available, obstacles, was_available }
 import ./offers { Offer }
@@ -18,7 +18,7 @@ pub data Comparison {
 // Whether `best` is the cheapest offer that counts and beats what was paid, or none if none does.
 // A tie goes to the earliest in the list.
 pub spec fn is_best(inquiry: Inquiry, offers: [Offer], best: Comparison?) -> Bool {
-  paid = inquiry.purchase.cost.paid_cents()
+  paid = inquiry.purchase.joint.cost.paid_cents()
   chosen = best else return none_counts_below(inquiry, offers, paid)
   chosen.total_cents < paid
     and none_counts_below(inquiry, offers, chosen.total_cents)
@@ -34,11 +34,11 @@ spec fn Comparison.describes(self, inquiry: Inquiry, offer: Offer) -> Bool {
   @offer == offer.id
     and @seller == offer.seller
     and @pack_size == offer.pack_size
-    and (@packs - 1) * @pack_size < inquiry.purchase.units <= @packs * @pack_size
+    and (@packs - 1) * @pack_size < inquiry.purchase.joint.units <= @packs * @pack_size
     and @goods_cents == @packs * offer.price_cents
-    and @delivery_cents == offer.delivery_cents(inquiry.purchase)
+    and @delivery_cents == offer.delivery_cents(inquiry.purchase.joint)
     and @total_cents == @goods_cents + @delivery_cents
-    and @total_cents == offer.total_cents(inquiry.purchase)
+    and @total_cents == offer.total_cents(inquiry.purchase.joint)
     and was_available(inquiry, offer, @available_at)
     and every moment: Moment {
       if was_available(inquiry, offer, moment) { @available_at <= moment }
@@ -47,7 +47,7 @@ spec fn Comparison.describes(self, inquiry: Inquiry, offer: Offer) -> Bool {
 
 spec fn none_counts_below(inquiry: Inquiry, offers: [Offer], cents: Int) -> Bool {
   every offer in offers {
-    if counts(inquiry, offer) { offer.total_cents(inquiry.purchase) >= cents }
+    if counts(inquiry, offer) { offer.total_cents(inquiry.purchase.joint) >= cents }
   }
 }
 
@@ -57,8 +57,9 @@ pub fn best_comparison(inquiry: Inquiry, offers: [Offer]) -> Comparison? {
 
   var best: Comparison? = none
   for offer in offers {
-    to_beat = best?.total_cents else inquiry.purchase.cost.paid_cents()
-    if offer.total_cents(inquiry.purchase) < to_beat and obstacles(inquiry, offer).is_empty() {
+    to_beat = best?.total_cents else inquiry.purchase.joint.cost.paid_cents()
+    if offer.total_cents(inquiry.purchase.joint) < to_beat
+        and obstacles(inquiry, offer).is_empty() {
       best = describe(inquiry, offer)
     }
   }
@@ -69,7 +70,7 @@ pub fn best_comparison(inquiry: Inquiry, offers: [Offer]) -> Comparison? {
 fn describe(inquiry: Inquiry, offer: Offer) -> Comparison {
   claim result.describes(inquiry, offer)
 
-  purchase = inquiry.purchase
+  purchase = inquiry.purchase.joint
   Comparison {
     offer: offer.id,
     seller: offer.seller,

@@ -51,7 +51,7 @@ spec fn is_in_time(inquiry: Inquiry, moment: Moment) -> Bool {
 
 // Only the packs that the comparison pays for count toward a minimum.
 spec fn packs_priced(inquiry: Inquiry, offer: Offer) -> Int {
-  inquiry.purchase.units.ceil_div(offer.pack_size)
+  inquiry.purchase.joint.units.ceil_div(offer.pack_size)
 }
 
 // A limit and the stock have to cover all of the order's lines, since each of them may be claimed.
@@ -110,14 +110,14 @@ fn unmet_terms(inquiry: Inquiry, offer: Offer) -> List<Reason> {
   claim result.is_empty() == is_open(inquiry, offer)
   claim every reason: Reason { result.has(reason) == is_unmet_term(inquiry, offer, reason) }
 
-  line_packs = offer.packs_for(inquiry.purchase.units)
+  joint_packs = offer.packs_for(inquiry.purchase.joint.units)
   order_packs = offer.packs_for(inquiry.purchase.order_units)
   var reasons = List<Reason>()
   if inquiry.policy.excludes_seller(offer) { reasons.push(:excluded_seller) }
   if inquiry.policy.excludes_label(offer) { reasons.push(:excluded_label) }
   if not offer.serves_region_of(inquiry.purchase.buyer) { reasons.push(:other_region) }
   if not offer.admits_group_of(inquiry.purchase.buyer) { reasons.push(:not_in_group) }
-  if line_packs < offer.min_packs { reasons.push(:below_minimum) }
+  if joint_packs < offer.min_packs { reasons.push(:below_minimum) }
   if offer.max_packs is some(most) and order_packs > most { reasons.push(:above_limit) }
   reasons
 }

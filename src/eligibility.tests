@@ -1,6 +1,6 @@
 import ./orders { Buyer, Order }
 import ./samples {
-  day, purchase_of, sample_line, sample_offer, sample_order, sample_policy, stock_on,
+  day, mixed_order, purchase_of, sample_line, sample_offer, sample_order, sample_policy, stock_on,
 }
 
 fn judge(
@@ -41,10 +41,11 @@ test "splitting a product over two lines doesn't get around a limit or a short s
   expect judge(Offer { ..sample_offer(), stock: [stock_on(0, 2)] }, split) == [:out_of_stock]
 }
 
-test "a line has to reach a minimum by itself" {
+test "only alike lines help a line to reach a minimum" {
   split = Order { ..sample_order(), lines: [sample_line(), sample_line()] }
-  expect judge(Offer { ..sample_offer(), min_packs: 2 }, split) == []
-  expect judge(Offer { ..sample_offer(), min_packs: each(3, 4) }, split) == [:below_minimum]
+  expect judge(Offer { ..sample_offer(), min_packs: each(2, 3, 4) }, split) == []
+  expect judge(Offer { ..sample_offer(), min_packs: 5 }, split) == [:below_minimum]
+  expect judge(Offer { ..sample_offer(), min_packs: 3 }, mixed_order()) == [:below_minimum]
 }
 
 test "an offer has to overlap the window, and begin by the time of the claim" {

@@ -36,6 +36,7 @@ pub table RefundError | message: Str {
 // Why a claim wasn't considered at all.
 pub type Refusal = unknown_line | excluded_goods | before_purchase | too_late
 
+// `best` and `rejected` describe the joint purchase of the claimed line and those alike to it.
 pub data Decision {
   refund_cents: Cents,  // What's due now.
   already_refunded_cents: Cents,
@@ -138,9 +139,11 @@ pub fn Ledger.preview(
   offers = history.offers_for(purchase.product)
   best = best_comparison(inquiry, offers)
   paid_cents = purchase.cost.paid_cents()
-  drop = if best is some(cheaper) { paid_cents - cheaper.total_cents } else { 0 }
+  joint = purchase.joint
+  drop = if best is some(cheaper) { joint.cost.paid_cents() - cheaper.total_cents } else { 0 }
+  share_cents = joint.share_of(drop, paid_cents)
   Decision {
-    refund_cents: max(drop - account.refunded_cents, 0),
+    refund_cents: max(share_cents - account.refunded_cents, 0),
     already_refunded_cents: account.refunded_cents,
     paid_cents,
     cost: purchase.cost,
@@ -199,8 +202,8 @@ spec fn Ledger.refusal(self, id: LineId, claimed_at: Moment, policy: Policy) -> 
   none
 }
 
-// A decision is right if it leaves the buyer out of pocket by just the best offer's total, or pays
-// nothing if they're already out of pocket by no more than that.
+// A decision is right if it brings the line's refunds up to its share of the joint drop, or pays
+// nothing if they've already reached it.
 spec fn Account.is_right(
   self,
   decision: Decision,
@@ -210,12 +213,11 @@ spec fn Account.is_right(
 ) -> Bool {
   inquiry = Inquiry { policy, purchase: @purchase, claimed_at }
   offers = history.offers_for(@purchase.product)
-  out_of_pocket = @unrefunded_cents()
   is_best(inquiry, offers, decision.best)
-    and out_of_pocket - decision.refund_cents
-      == min(out_of_pocket, decision.best?.total_cents else out_of_pocket)
+    and @refunded_cents + decision.refund_cents
+      == max(@refunded_cents, share_due(@purchase, decision.best))
     and @agrees_with(decision)
-    and explains_all(@purchase, offers, decision.best, decision.rejected)
+    and explains_all(@purchase.joint, offers, decision.best, decision.rejected)
     and explains_truly(inquiry, offers, decision.best, decision.rejected)
 }
 
@@ -225,8 +227,17 @@ spec fn Account.agrees_with(self, decision: Decision) -> Bool {
   cost == @purchase.cost
     and already_refunded_cents == @refunded_cents
     and paid_cents == cost.shelf_cents - cost.coupon_cents + cost.delivery_cents
-    and refund_cents
-      == max(paid_cents - (best?.total_cents else paid_cents) - already_refunded_cents, 0)
+    and refund_cents == max(share_due(@purchase, best) - already_refunded_cents, 0)
+}
+
+spec fn joint_drop(purchase: Purchase, best: Comparison?) -> Int {
+  if best is some(cheaper) { purchase.joint.cost.paid_cents() - cheaper.total_cents } else { 0 }
+}
+
+spec fn share_due(purchase: Purchase, best: Comparison?) -> Int {
+  paid_for_all = purchase.joint.cost.paid_cents()
+  if paid_for_all == 0 { return 0 }
+  joint_drop(purchase, best) * purchase.cost.paid_cents() / paid_for_all
 }
 
 // Whether one line's refunds grew by this much, and no other line changed.

@@ -1,7 +1,8 @@
 // Advertised offers: who could use one, when it had stock, and what it would have cost.
 import json { Json }
 import ./amounts { Cents, Quantity }
-import ./orders { Buyer, Purchase }
+import ./joint { JointPurchase }
+import ./orders { Buyer }
 
 // One price on fixed terms. A change of price or terms is a new offer.
 pub data Offer {
@@ -95,7 +96,7 @@ internal fn Offer.first_supply(self, packs: Quantity, since: Moment, until: Mome
 
 // The price of the whole packs that would replace the purchase. It's an i128 so that one absurdly
 // dear offer just loses, and doesn't stop a claim from being decided.
-internal fn Offer.goods_cents(self, purchase: Purchase) -> i128 {
+internal fn Offer.goods_cents(self, purchase: JointPurchase) -> i128 {
   claim result == purchase.units.ceil_div(@pack_size) * @price_cents
 
   // The store never matches less than the advertised price per unit, and the buyer is never charged
@@ -108,11 +109,11 @@ internal fn Offer.goods_cents(self, purchase: Purchase) -> i128 {
   i128(@packs_for(purchase.units)) * @price_cents
 }
 
-internal fn Offer.delivery_cents(self, purchase: Purchase) -> Cents {
+internal fn Offer.delivery_cents(self, purchase: JointPurchase) -> Cents {
   claim if @delivery is :free { result == 0 }
   claim if @delivery is :as_ordered { result == purchase.cost.delivery_cents }
 
-  // Only the claimed line's goods count toward free delivery.
+  // The order's other goods don't count toward free delivery.
   spec goods = purchase.units.ceil_div(@pack_size) * @price_cents
   claim if @delivery is :charged(charge) {
     if charge.free_from_cents is not some(least) or goods < least {
@@ -132,7 +133,7 @@ internal fn Offer.delivery_cents(self, purchase: Purchase) -> Cents {
   }
 }
 
-internal fn Offer.total_cents(self, purchase: Purchase) -> i128 {
+internal fn Offer.total_cents(self, purchase: JointPurchase) -> i128 {
   claim result == purchase.units.ceil_div(@pack_size) * @price_cents + @delivery_cents(purchase)
 
   // If the price per unit hasn't dropped, the most that an offer can save is the delivery.
@@ -143,12 +144,12 @@ internal fn Offer.total_cents(self, purchase: Purchase) -> i128 {
   @goods_cents(purchase) + @delivery_cents(purchase)
 }
 
-pub spec fn Offer.has_lower_unit_price(self, purchase: Purchase) -> Bool {
+pub spec fn Offer.has_lower_unit_price(self, purchase: JointPurchase) -> Bool {
   @price_cents * purchase.units < purchase.cost.shelf_cents * @pack_size
 }
 
 // Whether the offer is cheaper by its advertised price per unit, or by its delivered total.
-internal fn Offer.looks_cheaper(self, purchase: Purchase) -> Bool {
+internal fn Offer.looks_cheaper(self, purchase: JointPurchase) -> Bool {
   claim result
     == (@has_lower_unit_price(purchase) or @total_cents(purchase) < purchase.cost.paid_cents())
 

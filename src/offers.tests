@@ -3,7 +3,7 @@ import ./samples { day, mixed_order, purchase_of, sample_offer, sample_order, st
 
 // What the offer asks for the sample order's 12 units, whose delivery cost $3.
 fn total(offer: Offer) -> i128 {
-  offer.total_cents(purchase_of(Order { ..sample_order(), delivery_cents: 300 }))
+  offer.total_cents(purchase_of(Order { ..sample_order(), delivery_cents: 300 }).joint)
 }
 
 test "an offer costs the whole packs that cover what was bought" {
@@ -23,13 +23,13 @@ test "delivery is added, unless the goods reach the threshold for free delivery"
   }
 }
 
-test "the order's other lines don't help a line to reach free delivery" {
+test "lines that aren't alike don't help each other to reach free delivery" {
   delivery = Delivery.charged(Charge { cents: 499, free_from_cents: 1601 })
-  expect Offer { ..sample_offer(), delivery }.total_cents(purchase_of(mixed_order())) == 2099
+  expect Offer { ..sample_offer(), delivery }.total_cents(purchase_of(mixed_order()).joint) == 2099
 }
 
 test "unit prices are compared without rounding" {
-  purchase = purchase_of(sample_order())
+  purchase = purchase_of(sample_order()).joint
   drum = Offer { ..sample_offer(), pack_size: 6000, price_cents: 1_000_000 }
   expect not drum.looks_cheaper(purchase)
   expect Offer { ..drum, price_cents: 999_999 }.looks_cheaper(purchase)

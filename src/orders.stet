@@ -1,6 +1,7 @@
 // Orders, and what each of their lines really cost once coupons and delivery are shared out.
 import json { Json }
 import ./amounts { Cents, Quantity, is_share_of, share_out }
+import ./joint { JointPurchase, joint_purchases }
 
 pub data Buyer {
   region: Text,
@@ -45,7 +46,8 @@ pub data Purchase {
   units: Quantity,
   order_units: Quantity,  // Of this product, on all of the order's lines.
   cost: Cost,
-} where units <= order_units
+  joint: JointPurchase,
+} where units <= joint.units <= order_units and cost.paid_cents() <= joint.cost.paid_cents()
 
 // What a line cost, with its shares of the order's coupon and delivery charge.
 pub data Cost { shelf_cents: Cents, coupon_cents: Cents, delivery_cents: Cents }
@@ -134,6 +136,7 @@ internal fn Order.purchases(self) -> List<Purchase> fails OrderError {
     1 <= line.packs * line.pack_size <= units_of(line.product, @lines) <= Int.max_value()
   }
 
+  joints = joint_purchases(@lines, costs)
   List.filled_by(@lines.size, at => Purchase {
     buyer: @buyer,
     bought_at: @placed_at,
@@ -142,6 +145,7 @@ internal fn Order.purchases(self) -> List<Purchase> fails OrderError {
     units: @lines[at].units(),
     order_units: order_units[@lines[at].product],
     cost: costs[at],
+    joint: joints[at],
   })
 }
 

@@ -116,7 +116,7 @@ pub fn no_refund_without_a_drop(
   prove every offer in alike { offer.product == line.product and offers.has(offer) }
   prove every offer in alike {
     if counts(inquiry, offer)
-        and refund_cents <= purchase.cost.paid_cents() - offer.total_cents(purchase) {
+        and refund_cents <= purchase.joint.cost.paid_cents() - offer.total_cents(purchase.joint) {
       could_earn(offer, order, line, claimed_at, refund_cents)
     }
   } by {
@@ -142,8 +142,8 @@ spec fn is_drop(offer: Offer, line: Line) -> Bool {
 proof fn saving_needs_a_drop(order: Order, line: Line, purchase: Purchase, offer: Offer) {
   require order.is_valid(), order.lines.has(line), purchase.is_for(order, line)
   claim is_drop(offer, line)
-    or purchase.cost.paid_cents() - offer.total_cents(purchase) <= order.delivery_cents
+    or purchase.joint.cost.paid_cents() - offer.total_cents(purchase.joint) <= order.delivery_cents
 
-  prove offer.has_lower_unit_price(purchase) == is_drop(offer, line)
-  prove purchase.cost.delivery_cents <= order.delivery_cents
+  prove offer.has_lower_unit_price(purchase.joint) == is_drop(offer, line)
+  prove purchase.joint.cost.delivery_cents <= order.delivery_cents
 }

@@ -2,8 +2,8 @@
 import ./amounts { Cents }
 import ./comparison { Comparison, is_best }
 import ./eligibility { Inquiry, Reason, counts, is_bad_timing, is_unmet_term, obstacles }
+import ./joint { JointPurchase }
 import ./offers { Offer }
-import ./orders { Purchase }
 
 pub data Rejection {
   offer: Text,
@@ -13,7 +13,7 @@ pub data Rejection {
 
 // Whether each offer that looks cheaper is either the best, or is rejected with a reason.
 pub spec fn explains_all(
-  purchase: Purchase,
+  purchase: JointPurchase,
   offers: [Offer],
   best: Comparison?,
   rejected: [Rejection],
@@ -32,14 +32,15 @@ pub spec fn explains_truly(
   best: Comparison?,
   rejected: [Rejection],
 ) -> Bool {
-  unused = offers.filter(offer => offer.looks_cheaper(inquiry.purchase) and best?.offer != offer.id)
+  unused =
+    offers.filter(offer => offer.looks_cheaper(inquiry.purchase.joint) and best?.offer != offer.id)
   rejected.size == unused.size
     and every at, offer in unused { rejected[at].is_true_of(inquiry, offer, best) }
 }
 
 // An offer's unmet terms are all given, so that a buyer never thinks that one was the only one.
 spec fn Rejection.is_true_of(self, inquiry: Inquiry, offer: Offer, best: Comparison?) -> Bool {
-  total = offer.total_cents(inquiry.purchase)
+  total = offer.total_cents(inquiry.purchase.joint)
   @offer == offer.id
     and (if @total_cents is some(cents) { cents == total } else { total > Int.max_value() })
     and every reason in @reasons { is_true(inquiry, offer, best, reason) }
@@ -49,7 +50,7 @@ spec fn Rejection.is_true_of(self, inquiry: Inquiry, offer: Offer, best: Compari
 }
 
 spec fn is_true(inquiry: Inquiry, offer: Offer, best: Comparison?, reason: Reason) -> Bool {
-  purchase = inquiry.purchase
+  purchase = inquiry.purchase.joint
   cost = purchase.cost
   goods = offer.goods_cents(purchase)
   total = offer.total_cents(purchase)
@@ -70,12 +71,12 @@ spec fn is_true(inquiry: Inquiry, offer: Offer, best: Comparison?, reason: Reaso
 
 // `best` is the best comparison among these offers, whose ids all differ.
 pub fn explain(inquiry: Inquiry, offers: [Offer], best: Comparison?) -> List<Rejection> {
-  claim explains_all(inquiry.purchase, offers, best, result)
+  claim explains_all(inquiry.purchase.joint, offers, best, result)
   claim if is_best(inquiry, offers, best) { explains_truly(inquiry, offers, best, result) }
 
   var rejected = List<Rejection>()
   for offer in offers {
-    if offer.looks_cheaper(inquiry.purchase) and best?.offer != offer.id {
+    if offer.looks_cheaper(inquiry.purchase.joint) and best?.offer != offer.id {
       rejected.push(reject(inquiry, offer))
     }
   }
@@ -87,23 +88,27 @@ fn reject(inquiry: Inquiry, offer: Offer) -> Rejection {
   claim result.offer == offer.id and result.reasons.size > 0
 
   // The rejection is true beside any best comparison that this offer doesn't beat.
-  spec total = offer.total_cents(inquiry.purchase)
+  spec total = offer.total_cents(inquiry.purchase.joint)
   claim every best: Comparison? {
     if not counts(inquiry, offer)
-        or total >= (best?.total_cents else inquiry.purchase.cost.paid_cents()) {
+        or total >= (best?.total_cents else inquiry.purchase.joint.cost.paid_cents()) {
       result.is_true_of(inquiry, offer, best)
     }
   }
 
   var reasons = obstacles(inquiry, offer)
-  if why_no_saving(inquiry.purchase, offer) is some(reason) { reasons.push(reason) }
+  if why_no_saving(inquiry.purchase.joint, offer) is some(reason) { reasons.push(reason) }
   if reasons.is_empty() { reasons.push(:beaten) }
-  Rejection { offer: offer.id, total_cents: Cents.of(offer.total_cents(inquiry.purchase)), reasons }
+  Rejection {
+    offer: offer.id,
+    total_cents: Cents.of(offer.total_cents(inquiry.purchase.joint)),
+    reasons,
+  }
 }
 
 // Allows for whole packs, then coupons, then delivery, and names the step at which an offer that
 // looked cheaper stops being so.
-fn why_no_saving(purchase: Purchase, offer: Offer) -> Reason? {
+fn why_no_saving(purchase: JointPurchase, offer: Offer) -> Reason? {
   require offer.looks_cheaper(purchase)
   claim (result is none) == (offer.total_cents(purchase) < purchase.cost.paid_cents())
 
