@@ -40,7 +40,9 @@ Start from [examples/coffee.json](examples/coffee.json). Fields in brackets are 
 | `claims` | `order`, `line`, `at` |
 
 ### Answers
-A claim is either `refused`, as `unknown_line`, `excluded_goods`, `before_purchase` or `too_late`, or it gets a `decision`. That has `refund_cents`, what was paid and refunded before, `best` if an offer that counts beats what was paid, and `rejected`, which gives these reasons:
+A claim is either `refused`, as `unknown_line`, `excluded_goods`, `before_purchase` or `too_late`, or it gets a `decision`. That has `refund_cents`, and the line's own `paid_cents`, `cost` and `already_refunded_cents`. Where two or more lines are alike it also has `together`, with `lines` (how many), `paid_cents` (for them all) and `share_cents` (this line's share).
+
+The rest describes the joint purchase: `best`, if an offer that counts beats what was paid, and `rejected`, which gives these reasons:
 
 | Reason | The offer |
 |-|-|

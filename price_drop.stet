@@ -37,6 +37,7 @@ pub type RepeatedOffer = history.RepeatedOffer
 pub type Policy = policy.Policy
 
 pub type Decision = ledger.Decision
+pub type Together = ledger.Together
 pub type Cost = orders.Cost
 pub type Comparison = comparison.Comparison
 pub type Rejection = rejections.Rejection

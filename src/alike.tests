@@ -1,6 +1,6 @@
 // The same goods on several lines of an order are judged as one purchase.
 import ./history { History }
-import ./ledger { Decision, Ledger, LineId }
+import ./ledger { Decision, Ledger, LineId, Together }
 import ./offers { Charge, Offer }
 import ./orders { Line, Order }
 import ./rejections { Rejection }
@@ -42,6 +42,7 @@ test "alike lines reach a minimum together" {
   expect refunds(decisions) == [400, 400]
   for decision in decisions {
     expect decision.paid_cents == 2000
+    expect decision.together == Together { lines: 2, paid_cents: 4000, share_cents: 400 }
     expect decision.best is some(best)
       and (best.offer, best.packs, best.total_cents) == ("A", 4, 3200)
     expect decision.rejected
@@ -77,6 +78,7 @@ test "an offer has to replace a free box too" {
   expect refunds(dearer) == [0, 0]
   for decision in dearer {
     expect decision.best is none
+    expect decision.together == Together { lines: 2, paid_cents: 1000, share_cents: 0 }
     expect decision.rejected
       == [Rejection { offer: "sale", total_cents: 1600, reasons: [:coupons] }]
   }
@@ -96,6 +98,7 @@ test "shares are rounded down, and a further drop pays what they've grown by" {
   var ledger = ledger_of([boxes("1", 2), boxes("2")])
   expect refunds(ledger.settle_all(offers)) == [666, 333]
   later = ledger.settle_all(offers, day_number: 7)
+  expect later.map(decision => decision.together?.share_cents) == [667, 333]
   expect refunds(later) == [1, 0]
 }
 
@@ -107,6 +110,7 @@ test "an earlier refund counts only against its own line's share" {
   expect decisions.map(each => (each.paid_cents, each.already_refunded_cents, each.refund_cents))
     == [(3300, 0, 600), (1100, 500, 0), (1100, 0, 0)]
   expect decisions[0].best is some(best) and (best.goods_cents, best.delivery_cents) == (3200, 400)
+  expect decisions[1].together == Together { lines: 2, paid_cents: 4400, share_cents: 200 }
 }
 
 test "lines of different pack sizes stay apart, except for a limit" {
@@ -118,6 +122,7 @@ test "lines of different pack sizes stay apart, except for a limit" {
   decisions = decide(lines, [offer])
   expect refunds(decisions) == [200, 0]
   expect decisions[1].rejected[0].reasons == [:pack_size]
+  expect decisions.all(decision => decision.together is none)
 
   limited = decide(lines, [Offer { ..offer, max_packs: 1 }])
   expect refunds(limited) == [0, 0]

@@ -1,5 +1,5 @@
 // The library's entry point. A ledger holds orders and their refunds, and settles claims on them.
-import ./amounts { Cents }
+import ./amounts { Cents, Quantity }
 import ./comparison { Comparison, best_comparison, is_best }
 import ./eligibility { Inquiry }
 import ./history { History }
@@ -42,8 +42,15 @@ pub data Decision {
   already_refunded_cents: Cents,
   paid_cents: Cents,
   cost: Cost,
-  best: Comparison?,  // None if no offer that counts beats what was paid.
+  together: Together?,  // None if no other line is alike to this one.
+  best: Comparison?,    // None if no offer that counts beats what was paid.
   rejected: List<Rejection>,
+}
+
+pub data Together {
+  lines: Quantity,
+  paid_cents: Cents,   // For them all.
+  share_cents: Cents,  // The claimed line's share of the joint drop, before its earlier refunds.
 }
 
 pub fn Ledger.new() -> Ledger {
@@ -147,6 +154,11 @@ pub fn Ledger.preview(
     already_refunded_cents: account.refunded_cents,
     paid_cents,
     cost: purchase.cost,
+    together: if joint.lines > 1 {
+      Together { lines: joint.lines, paid_cents: joint.cost.paid_cents(), share_cents }
+    } else {
+      none
+    },
     rejected: explain(inquiry, offers, best),
     best,
   }
@@ -223,11 +235,17 @@ spec fn Account.is_right(
 
 // Whether a decision shows this account's figures, and a buyer who checks it gets the same refund.
 spec fn Account.agrees_with(self, decision: Decision) -> Bool {
-  Decision { refund_cents, already_refunded_cents, paid_cents, cost, best, .. } = decision
+  Decision { refund_cents, already_refunded_cents, paid_cents, cost, together, best, .. } = decision
   cost == @purchase.cost
     and already_refunded_cents == @refunded_cents
     and paid_cents == cost.shelf_cents - cost.coupon_cents + cost.delivery_cents
     and refund_cents == max(share_due(@purchase, best) - already_refunded_cents, 0)
+    and (together is none) == (@purchase.joint.lines == 1)
+    and if together is some(shown) {
+      shown.lines == @purchase.joint.lines
+        and shown.paid_cents == @purchase.joint.cost.paid_cents()
+        and shown.share_cents == share_due(@purchase, best)
+    }
 }
 
 spec fn joint_drop(purchase: Purchase, best: Comparison?) -> Int {

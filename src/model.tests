@@ -3,7 +3,7 @@
 import ./comparison { Comparison }
 import ./eligibility { Reason }
 import ./history { History }
-import ./ledger { Decision, Ledger, LineId, Refusal }
+import ./ledger { Decision, Ledger, LineId, Refusal, Together }
 import ./offers { Charge, Delivery, Offer }
 import ./orders { Buyer, Cost, Line, Order }
 import ./policy { Policy }
@@ -131,10 +131,12 @@ fn model_cost(order: Order, at: Int) -> Cost {
   }
 }
 
-// One line of an order, as the model sees it. `units` and `cost` cover all the lines alike to it.
+// One line of an order, as the model sees it. `lines`, `units` and `cost` cover its alike lines
+// too.
 data Model {
   line: Line,
   own_cost: Cost,
+  lines: Int,
   units: Int,
   cost: Cost,
   order_units: Int,
@@ -158,7 +160,7 @@ fn Model.new(order: Order, at: Int) -> Model {
     delivery_cents: costs.sum(each => each.delivery_cents),
   }
 
-  Model { line, own_cost: model_cost(order, at), units, cost, order_units }
+  Model { line, own_cost: model_cost(order, at), lines: costs.size, units, cost, order_units }
 }
 
 fn model_paid(cost: Cost) -> Int { cost.shelf_cents - cost.coupon_cents + cost.delivery_cents }
@@ -276,11 +278,13 @@ fn Model.decision(self, all_offers: [Offer], claim_day: Int) -> Decision {
     .map(offer => @rejection(offer, claim_day))
   drop = @paid() - (best?.total_cents else @paid())
   share = if drop == 0 { 0 } else { drop * model_paid(@own_cost) / @paid() }
+  together = Together { lines: @lines, paid_cents: @paid(), share_cents: share }
   Decision {
     refund_cents: max(share - @refunded_cents, 0),
     already_refunded_cents: @refunded_cents,
     paid_cents: model_paid(@own_cost),
     cost: @own_cost,
+    together: if @lines >= 2 { together } else { none },
     best,
     rejected,
   }

@@ -75,6 +75,15 @@ test "each earlier refund and each claim goes to its own order and line" with sc
   })
 }
 
+test "a decision on alike lines says what they have together" with scenarios {
+  mugs = `"product": "mug", "category": "kitchen", "pack_size": 1,`
+  more_pods = `"product": "coffee-pods", "category": "food", "pack_size": 20,`
+  expected = `"refund_cents":150,"already_refunded_cents":0,"paid_cents":2940,`
+    + `"cost":{"shelf_cents":3000,"coupon_cents":300,"delivery_cents":240},`
+    + `"together":{"lines":2,"paid_cents":4900,"share_cents":150},"best":{`
+  with_tool(() => { expect run_with(mugs, more_pods).stdout.contains(expected) })
+}
+
 test "bad input is named, and nothing is decided" with scenarios {
   (original, replacement, message) = each(
     (
