@@ -3,7 +3,7 @@ import ./amounts { Cents, Quantity }
 import ./comparison { Comparison, best_comparison, is_best }
 import ./eligibility { Inquiry }
 import ./history { History }
-import ./orders { Cost, Line, Order, OrderError, Purchase }
+import ./orders { Cost, Line, Order, OrderError, Purchase, are_joined }
 import ./policy { Policy }
 import ./rejections { Rejection, explain, explains_all, explains_truly }
 
@@ -79,6 +79,8 @@ pub fn Ledger.add_order(edit self, order: Order) fails OrderError {
       or @accounts.get(id) == (old @accounts).get(id)
   }
 
+  claim if succeeds { are_joined(filed_purchases(@accounts, order), order.lines) }
+
   // The most that the order's lines can ever be refunded is what the buyer was charged.
   claim if succeeds {
     order.lines.sum(line => refund_cap(@accounts, order, line)) == order.charged_cents()
@@ -108,6 +110,8 @@ pub fn Ledger.add_order(edit self, order: Order) fails OrderError {
     id = LineId { order: order.id, line: order.lines[at].id }
     @accounts[id] = Account { purchase, refunded_cents: 0 }
   }
+
+  prove filed_purchases(@accounts, order) == to_file
 }
 
 // Records money that was given back outside this ledger: for an earlier claim, a return or
@@ -198,6 +202,10 @@ spec fn is_filed(accounts: Map<LineId, Account>, order: Order, line: Line) -> Bo
     and account.refunded_cents == 0
 }
 
+spec fn filed_purchases(accounts: Map<LineId, Account>, order: Order) -> [Purchase] {
+  order.lines.filter_map(line => accounts.get(LineId { order: order.id, line: line.id })?.purchase)
+}
+
 spec fn refund_cap(accounts: Map<LineId, Account>, order: Order, line: Line) -> Int {
   account = accounts.get(LineId { order: order.id, line: line.id }) else return 0
   account.purchase.cost.paid_cents()
@@ -228,6 +236,7 @@ spec fn Account.is_right(
   is_best(inquiry, offers, decision.best)
     and @refunded_cents + decision.refund_cents
       == max(@refunded_cents, share_due(@purchase, decision.best))
+    and decision.refund_cents <= joint_drop(@purchase, decision.best)
     and @agrees_with(decision)
     and explains_all(@purchase.joint, offers, decision.best, decision.rejected)
     and explains_truly(inquiry, offers, decision.best, decision.rejected)
@@ -245,6 +254,9 @@ spec fn Account.agrees_with(self, decision: Decision) -> Bool {
       shown.lines == @purchase.joint.lines
         and shown.paid_cents == @purchase.joint.cost.paid_cents()
         and shown.share_cents == share_due(@purchase, best)
+    } else {
+      refund_cents
+        == max(paid_cents - (best?.total_cents else paid_cents) - already_refunded_cents, 0)
     }
 }
 

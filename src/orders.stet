@@ -1,7 +1,12 @@
 // Orders, and what each of their lines really cost once coupons and delivery are shared out.
+part proofs/orders
+
 import json { Json }
 import ./amounts { Cents, Quantity, is_share_of, share_out }
-import ./joint { JointPurchase, joint_purchases }
+import ./joint {
+  JointPurchase, alike_shelf_cents, alike_sums, alike_to, alike_units, are_alike, joint_purchases,
+  sum_covers_each, sums_fit, with_costs,
+}
 
 pub data Buyer {
   region: Text,
@@ -47,7 +52,10 @@ pub data Purchase {
   order_units: Quantity,  // Of this product, on all of the order's lines.
   cost: Cost,
   joint: JointPurchase,
-} where units <= joint.units <= order_units and cost.paid_cents() <= joint.cost.paid_cents()
+}
+  where units <= joint.units <= order_units,
+    cost.paid_cents() <= joint.cost.paid_cents(),
+    joint.lines > 1 or joint.units == units and joint.cost == cost
 
 // What a line cost, with its shares of the order's coupon and delivery charge.
 pub data Cost { shelf_cents: Cents, coupon_cents: Cents, delivery_cents: Cents }
@@ -100,12 +108,20 @@ pub spec fn Purchase.is_for(self, order: Order, line: Line) -> Bool {
     and @units == line.packs * line.pack_size
     and @order_units == units_of(line.product, order.lines)
     and @cost.is_for(order, line)
+    and @joint.is_for(order, line)
 }
 
 spec fn Cost.is_for(self, order: Order, line: Line) -> Bool {
   @shelf_cents == line.packs * line.price_cents
     and order.is_fair_share(line, @coupon_cents - line.coupon_cents, order.coupon_cents)
     and order.is_fair_share(line, @delivery_cents, order.delivery_cents)
+}
+
+// Whether each line's joint purchase adds up the units and costs of just the lines alike to it.
+pub spec fn are_joined(purchases: [Purchase], lines: [Line]) -> Bool {
+  all = with_costs(lines, purchases.map(purchase => purchase.cost))
+  purchases.size == lines.size
+    and every at, line in lines { purchases[at].joint.is_sum_of(alike_to(line, all)) }
 }
 
 // Lines share an amount by their values, or equally if they're all free.
@@ -130,14 +146,24 @@ internal fn Order.purchases(self) -> List<Purchase> fails OrderError {
     every at, line in @lines { result[at].is_for(self, line) }
   }
 
+  claim if succeeds { are_joined(result, @lines) }
+
   costs = @line_costs()
   order_units = @units_by_product()
   prove every line in @lines {
     1 <= line.packs * line.pack_size <= units_of(line.product, @lines) <= Int.max_value()
   }
 
+  prove every line in @lines { sums_fit(alike_to(line, with_costs(@lines, costs))) } by {
+    joint_fits(self, costs, line)
+  }
+
   joints = joint_purchases(@lines, costs)
-  List.filled_by(@lines.size, at => Purchase {
+  prove every at, line in @lines { @has_joint(line, costs[at], joints[at]) } by {
+    joint_is_for(self, costs, at, joints[at])
+  }
+
+  purchases = List.filled_by(@lines.size, at => Purchase {
     buyer: @buyer,
     bought_at: @placed_at,
     product: @lines[at].product,
@@ -147,6 +173,9 @@ internal fn Order.purchases(self) -> List<Purchase> fails OrderError {
     cost: costs[at],
     joint: joints[at],
   })
+
+  prove purchases.map(purchase => purchase.cost) == costs
+  purchases
 }
 
 fn Order.line_costs(self) -> List<Cost> fails OrderError {
@@ -159,6 +188,8 @@ fn Order.line_costs(self) -> List<Cost> fails OrderError {
   claim if succeeds {
     every at, line in @lines { result[at].is_for(self, line) }
   }
+
+  claim if succeeds { @has_costs(result) }
 
   if @lines.is_empty() { fail :no_lines }
   prove every at in 0..=@lines.size {
@@ -189,6 +220,7 @@ fn Order.line_costs(self) -> List<Cost> fails OrderError {
   for at, line in @lines {
     invariant costs.sum(cost => cost.paid_cents())
       == values[..at].sum() - coupons[..at].sum() + deliveries[..at].sum()
+    invariant costs.sum(cost => cost.delivery_cents) == deliveries[..at].sum()
 
     prove line.packs * line.price_cents <= @lines.sum(each => each.packs * each.price_cents)
     prove coupons[at] <= values[at]

@@ -2,6 +2,7 @@
 import ./comparison { Comparison, is_best }
 import ./eligibility { Inquiry, counts }
 import ./history { History }
+import ./joint { alike_shelf_cents, alike_units }
 import ./ledger { Ledger, LineId }
 import ./offers { Offer }
 import ./orders { Line, Order, Purchase }
@@ -112,9 +113,9 @@ pub fn no_refund_without_a_drop(
   prove purchase.is_for(order, line)
   refund_cents = ledger.settle(id, claimed_at, policy, history).refund_cents
   spec inquiry = Inquiry { policy, purchase, claimed_at }
-  spec alike = history.offers_for(line.product)
-  prove every offer in alike { offer.product == line.product and offers.has(offer) }
-  prove every offer in alike {
+  spec same_product = history.offers_for(line.product)
+  prove every offer in same_product { offer.product == line.product and offers.has(offer) }
+  prove every offer in same_product {
     if counts(inquiry, offer)
         and refund_cents <= purchase.joint.cost.paid_cents() - offer.total_cents(purchase.joint) {
       could_earn(offer, order, line, claimed_at, refund_cents)
@@ -132,18 +133,20 @@ spec fn could_earn(offer: Offer, order: Order, line: Line, claimed_at: Moment, c
   offer.product == line.product
     and offer.starts_at <= claimed_at
     and (offer.ends_at is not some(end) or order.placed_at < end)
-    and (is_drop(offer, line) or cents <= order.delivery_cents)
+    and (is_drop(offer, order, line) or cents <= order.delivery_cents)
 }
 
-spec fn is_drop(offer: Offer, line: Line) -> Bool {
-  offer.price_cents * line.pack_size < line.price_cents * offer.pack_size
+// Whether the offer's price per unit is below the average for the line and those alike to it.
+spec fn is_drop(offer: Offer, order: Order, line: Line) -> Bool {
+  offer.price_cents * alike_units(line, order.lines)
+    < alike_shelf_cents(line, order.lines) * offer.pack_size
 }
 
 proof fn saving_needs_a_drop(order: Order, line: Line, purchase: Purchase, offer: Offer) {
   require order.is_valid(), order.lines.has(line), purchase.is_for(order, line)
-  claim is_drop(offer, line)
+  claim is_drop(offer, order, line)
     or purchase.joint.cost.paid_cents() - offer.total_cents(purchase.joint) <= order.delivery_cents
 
-  prove offer.has_lower_unit_price(purchase.joint) == is_drop(offer, line)
+  prove offer.has_lower_unit_price(purchase.joint) == is_drop(offer, order, line)
   prove purchase.joint.cost.delivery_cents <= order.delivery_cents
 }
