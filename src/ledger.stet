@@ -18,7 +18,7 @@ pub type Ledger { order_ids: Set<Text>, pub readonly accounts: Map<LineId, Accou
   // Nothing makes the ledger forget a refund, or change what was paid.
   claim every pub method { remembers(old @accounts, @accounts) }
 
-spec fn remembers(earlier: Map<LineId, Account>, later: Map<LineId, Account>) -> Bool {
+pub spec fn remembers(earlier: Map<LineId, Account>, later: Map<LineId, Account>) -> Bool {
   every id: LineId {
     if earlier.get(id) is some(was) {
       later.get(id) is some(now)
@@ -202,7 +202,7 @@ spec fn is_filed(accounts: Map<LineId, Account>, order: Order, line: Line) -> Bo
     and account.refunded_cents == 0
 }
 
-spec fn filed_purchases(accounts: Map<LineId, Account>, order: Order) -> [Purchase] {
+pub spec fn filed_purchases(accounts: Map<LineId, Account>, order: Order) -> [Purchase] {
   order.lines.filter_map(line => accounts.get(LineId { order: order.id, line: line.id })?.purchase)
 }
 
@@ -233,10 +233,10 @@ spec fn Account.is_right(
 ) -> Bool {
   inquiry = Inquiry { policy, purchase: @purchase, claimed_at }
   offers = history.offers_for(@purchase.product)
+  drop = joint_drop(@purchase, decision.best)
   is_best(inquiry, offers, decision.best)
-    and @refunded_cents + decision.refund_cents
-      == max(@refunded_cents, share_due(@purchase, decision.best))
-    and decision.refund_cents <= joint_drop(@purchase, decision.best)
+    and @refunded_cents + decision.refund_cents == max(@refunded_cents, share_due(@purchase, drop))
+    and decision.refund_cents <= drop
     and @agrees_with(decision)
     and explains_all(@purchase.joint, offers, decision.best, decision.rejected)
     and explains_truly(inquiry, offers, decision.best, decision.rejected)
@@ -245,15 +245,16 @@ spec fn Account.is_right(
 // Whether a decision shows this account's figures, and a buyer who checks it gets the same refund.
 spec fn Account.agrees_with(self, decision: Decision) -> Bool {
   Decision { refund_cents, already_refunded_cents, paid_cents, cost, together, best, .. } = decision
+  share = share_due(@purchase, joint_drop(@purchase, best))
   cost == @purchase.cost
     and already_refunded_cents == @refunded_cents
     and paid_cents == cost.shelf_cents - cost.coupon_cents + cost.delivery_cents
-    and refund_cents == max(share_due(@purchase, best) - already_refunded_cents, 0)
+    and refund_cents == max(share - already_refunded_cents, 0)
     and (together is none) == (@purchase.joint.lines == 1)
     and if together is some(shown) {
       shown.lines == @purchase.joint.lines
         and shown.paid_cents == @purchase.joint.cost.paid_cents()
-        and shown.share_cents == share_due(@purchase, best)
+        and shown.share_cents == share
     } else {
       refund_cents
         == max(paid_cents - (best?.total_cents else paid_cents) - already_refunded_cents, 0)
@@ -264,10 +265,10 @@ spec fn joint_drop(purchase: Purchase, best: Comparison?) -> Int {
   if best is some(cheaper) { purchase.joint.cost.paid_cents() - cheaper.total_cents } else { 0 }
 }
 
-spec fn share_due(purchase: Purchase, best: Comparison?) -> Int {
+pub spec fn share_due(purchase: Purchase, drop: Int) -> Int {
   paid_for_all = purchase.joint.cost.paid_cents()
   if paid_for_all == 0 { return 0 }
-  joint_drop(purchase, best) * purchase.cost.paid_cents() / paid_for_all
+  drop * purchase.cost.paid_cents() / paid_for_all
 }
 
 // Whether one line's refunds grew by this much, and no other line changed.

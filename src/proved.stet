@@ -1,11 +1,14 @@
 // Rules about several calls of the library. Nothing needs to call these.
+part proofs/shares
+
+import ./amounts { Cents }
 import ./comparison { Comparison, is_best }
 import ./eligibility { Inquiry, counts }
 import ./history { History }
-import ./joint { alike_shelf_cents, alike_units }
-import ./ledger { Ledger, LineId }
+import ./joint { alike_shelf_cents, alike_to, alike_units, are_alike, with_costs }
+import ./ledger { Account, Ledger, LineId, filed_purchases, remembers, share_due }
 import ./offers { Offer }
-import ./orders { Line, Order, Purchase }
+import ./orders { Line, Order, Purchase, are_joined }
 import ./policy { Policy }
 
 // Asking twice is never paid twice.
@@ -63,6 +66,77 @@ proof fn best_never_rises(
   claim if early_best is some(was) {
     late_best is some(now) and now.total_cents <= was.total_cents
   }
+}
+
+// One of a run of claims. Anything may have changed since the last, and the line may have been
+// given another refund.
+pub data Attempt {
+  line_index: Size,
+  other_refund_cents: Cents,
+  claimed_at: Moment,
+  policy: Policy,
+  history: History,
+}
+
+// However often and in whatever order alike lines are claimed, those claims never pay more in all
+// than the largest joint drop that any of them found.
+pub fn alike_lines_share_one_drop(
+  take ledger: Ledger,
+  order: Order,
+  line_index: Size,
+  attempts: [Attempt],
+) -> Bool {
+  require line_index < order.lines.size
+  proved require every attempt in attempts {
+    attempt.line_index < order.lines.size
+      and are_alike(order.lines[line_index], order.lines[attempt.line_index])
+  }
+
+  claim if succeeds { result }
+
+  ledger.add_order(order)
+  spec purchases = filed_purchases(ledger.accounts, order)
+  spec joint_paid = purchases[line_index].joint.cost.paid_cents()
+  spec weights = alike_paid(order.lines[line_index], order.lines, purchases)
+  spec var received = weights.map(_ => 0)
+  proof alike_lines_agree(order.lines, purchases, line_index)
+  proof each_is_filed(ledger.accounts, order)
+
+  var total: i128 = 0, largest_drop = 0
+  for attempt in attempts {
+    invariant has_recorded(ledger.accounts, order, purchases, received)
+    invariant is_within_shares(received, weights, joint_paid, largest_drop)
+    invariant largest_drop >= 0 and total == received.sum()
+
+    at = attempt.line_index
+    spec before = ledger.accounts
+    (refund, drop) = attempt.make(edit ledger, LineId { order: order.id, line: order.lines[at].id })
+    prove purchases[at].joint.cost.paid_cents() == joint_paid
+      and purchases[at].cost.paid_cents() == weights[at]
+    proof still_recorded(before, ledger.accounts, order, purchases, received, at, refund)
+    proof one_more_refund(received, weights, joint_paid, largest_drop, at, refund, drop)
+    spec received = received.with_item_at(at, received[at] + refund)
+    largest_drop = max(largest_drop, drop)
+    total += refund
+  }
+
+  proof shares_add_up(received, weights, joint_paid, largest_drop)
+  total <= largest_drop
+}
+
+// Returns what the claim paid, and the joint drop that its decision shows.
+fn Attempt.make(self, edit ledger: Ledger, id: LineId) -> (Cents, Cents) {
+  claim remembers(old ledger.accounts, ledger.accounts)
+  claim if old ledger.accounts.get(id) is some(was) {
+    ledger.accounts.get(id) is some(now)
+      and now.refunded_cents >= was.refunded_cents + result.0
+      and (result.0 == 0 or was.refunded_cents + result.0 <= share_due(was.purchase, result.1))
+  }
+
+  ledger.record_refund(id, @other_refund_cents) catch _ {}
+  decision = ledger.settle(id, @claimed_at, @policy, @history) catch _ { return (0, 0) }
+  paid = decision.together?.paid_cents else decision.paid_cents
+  (decision.refund_cents, paid - (decision.best?.total_cents else paid))
 }
 
 // The seller would have sold just the packs that the best comparison shows, at the time it shows.
