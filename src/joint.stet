@@ -72,6 +72,7 @@ fn JointPurchase.plus(self, other: JointPurchase) -> JointPurchase {
 internal fn JointPurchase.share_of(self, drop_cents: Cents, line_paid_cents: Cents) -> Cents {
   require line_paid_cents <= @cost.paid_cents()
   claim result <= drop_cents
+  claim if drop_cents <= @cost.paid_cents() { result <= line_paid_cents }
 
   if line_paid_cents == 0 { return 0 }
   drop_cents.mul_div(line_paid_cents, @cost.paid_cents(), :floor) else never

@@ -139,6 +139,7 @@ pub fn Ledger.preview(
   claim succeeds == (refusal is none)
   claim if fails given { given == refusal }
   claim if succeeds { @accounts[id].is_right(result, claimed_at, policy, history) }
+  claim if succeeds { result.refund_cents <= @accounts[id].unrefunded_cents() }
 
   account = @accounts.get(id) else fail :unknown_line
   purchase = account.purchase

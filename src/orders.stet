@@ -174,7 +174,7 @@ internal fn Order.purchases(self) -> List<Purchase> fails OrderError {
     joint: joints[at],
   })
 
-  prove purchases.map(purchase => purchase.cost) == costs
+  proof purchases_are_joined(purchases, @lines, costs, joints)
   purchases
 }
 

@@ -43,3 +43,23 @@ proof fn joint_is_for(order: Order, costs: [Cost], at: Int, joint: JointPurchase
   alike_within_order(line, order.lines)
   sum_covers_each(joint, alike_to(line, all), all[at])
 }
+
+proof fn purchases_are_joined(
+  purchases: [Purchase],
+  lines: [Line],
+  costs: [Cost],
+  joints: [JointPurchase],
+) {
+  require purchases.size == lines.size, costs.size == lines.size, joints.size == lines.size
+  require every at, purchase in purchases {
+    purchase.cost == costs[at] and purchase.joint == joints[at]
+  }
+
+  require every at, line in lines {
+    joints[at].is_sum_of(alike_to(line, with_costs(lines, costs)))
+  }
+
+  claim are_joined(purchases, lines)
+
+  prove purchases.map(purchase => purchase.cost) == costs
+}
