@@ -105,15 +105,13 @@ pub fn alike_lines_share_one_drop(
   var total: i128 = 0, largest_drop = 0
   for attempt in attempts {
     invariant has_recorded(ledger.accounts, order, purchases, received)
-    invariant is_within_shares(received, weights, joint_paid, largest_drop)
     invariant largest_drop >= 0 and total == received.sum()
 
+    // No line has had more than its part of the largest drop, and those parts add up to the whole.
+    invariant is_within_shares(received, weights, joint_paid, largest_drop)
+
     at = attempt.line_index
-    spec before = ledger.accounts
     (refund, drop) = attempt.make(edit ledger, LineId { order: order.id, line: order.lines[at].id })
-    prove purchases[at].joint.cost.paid_cents() == joint_paid
-      and purchases[at].cost.paid_cents() == weights[at]
-    proof still_recorded(before, ledger.accounts, order, purchases, received, at, refund)
     proof one_more_refund(received, weights, joint_paid, largest_drop, at, refund, drop)
     spec received = received.with_item_at(at, received[at] + refund)
     largest_drop = max(largest_drop, drop)
@@ -220,7 +218,4 @@ proof fn saving_needs_a_drop(order: Order, line: Line, purchase: Purchase, offer
   require order.is_valid(), order.lines.has(line), purchase.is_for(order, line)
   claim is_drop(offer, order, line)
     or purchase.joint.cost.paid_cents() - offer.total_cents(purchase.joint) <= order.delivery_cents
-
-  prove offer.has_lower_unit_price(purchase.joint) == is_drop(offer, order, line)
-  prove purchase.joint.cost.delivery_cents <= order.delivery_cents
 }

@@ -27,9 +27,6 @@ proof fn sums_grow(parts: [CostedLine], next: CostedLine) {
           <= Int.max_value()
     }
   }
-
-  prove every part in parts { part.line.packs * part.line.pack_size >= 1 }
-  prove parts.size <= parts.sum(part => part.line.packs * part.line.pack_size)
 }
 
 pub proof fn sum_covers_each(joint: JointPurchase, parts: [CostedLine], one: CostedLine) {
@@ -38,10 +35,6 @@ pub proof fn sum_covers_each(joint: JointPurchase, parts: [CostedLine], one: Cos
   claim one.cost.paid_cents() <= joint.cost.paid_cents()
   claim joint.lines > 1
     or joint.units == one.line.packs * one.line.pack_size and joint.cost == one.cost
-
-  prove every part in parts { part.line.packs * part.line.pack_size >= 1 }
-  prove joint.cost.paid_cents()
-    == parts.sum(part => part.cost.shelf_cents - part.cost.coupon_cents + part.cost.delivery_cents)
 }
 
 pub proof fn alike_sums(line: Line, lines: [Line], costs: [Cost]) {

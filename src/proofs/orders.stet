@@ -60,6 +60,4 @@ proof fn purchases_are_joined(
   }
 
   claim are_joined(purchases, lines)
-
-  prove purchases.map(purchase => purchase.cost) == costs
 }

@@ -45,27 +45,6 @@ proof fn each_is_filed(accounts: Map<LineId, Account>, order: Order) {
   }
 }
 
-proof fn still_recorded(
-  before: Map<LineId, Account>,
-  after: Map<LineId, Account>,
-  order: Order,
-  purchases: [Purchase],
-  received: [Int],
-  at: Int,
-  refund: Int,
-) {
-  require 0 <= at < order.lines.size, order.lines.all_distinct(line => line.id), refund >= 0
-  require has_recorded(before, order, purchases, received), remembers(before, after)
-
-  spec id = LineId { order: order.id, line: order.lines[at].id }
-
-  require before.get(id) is some(was)
-    and after.get(id) is some(now)
-    and now.refunded_cents >= was.refunded_cents + refund
-
-  claim has_recorded(after, order, purchases, received.with_item_at(at, received[at] + refund))
-}
-
 proof fn alike_lines_agree(lines: [Line], purchases: [Purchase], first: Int) {
   require 0 <= first < lines.size, are_joined(purchases, lines)
 
