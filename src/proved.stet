@@ -150,7 +150,24 @@ pub fn best_could_have_been_bought(
     any offer in history.offers_for(accounts[id].purchase.product) { would_sell(offer, best) }
   }
 
-  ledger.settle(id, claimed_at, policy, history).best
+  shown = ledger.settle(id, claimed_at, policy, history).best
+  spec purchase = accounts[id].purchase
+  spec offers = history.offers_for(purchase.product)
+  proof best_would_sell(Inquiry { policy, purchase, claimed_at }, offers, shown)
+  shown
+}
+
+proof fn best_would_sell(inquiry: Inquiry, offers: [Offer], shown: Comparison?) {
+  require is_best(inquiry, offers, shown)
+  claim if shown is some(best) {
+    any offer in offers { would_sell(offer, best) }
+  }
+
+  // The limit and the stock cover the order's total of the product, and so the joint purchase.
+  spec purchase = inquiry.purchase
+  prove every offer in offers {
+    purchase.joint.units.ceil_div(offer.pack_size) <= purchase.order_units.ceil_div(offer.pack_size)
+  }
 }
 
 spec fn would_sell(offer: Offer, best: Comparison) -> Bool {
