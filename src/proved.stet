@@ -112,7 +112,6 @@ pub fn alike_lines_share_one_drop(
 
     at = attempt.line_index
     (refund, drop) = attempt.make(edit ledger, LineId { order: order.id, line: order.lines[at].id })
-    proof one_more_refund(received, weights, joint_paid, largest_drop, at, refund, drop)
     spec received = received.with_item_at(at, received[at] + refund)
     largest_drop = max(largest_drop, drop)
     total += refund
@@ -161,12 +160,6 @@ proof fn best_would_sell(inquiry: Inquiry, offers: [Offer], shown: Comparison?) 
   require is_best(inquiry, offers, shown)
   claim if shown is some(best) {
     any offer in offers { would_sell(offer, best) }
-  }
-
-  // The limit and the stock cover the order's total of the product, and so the joint purchase.
-  spec purchase = inquiry.purchase
-  prove every offer in offers {
-    purchase.joint.units.ceil_div(offer.pack_size) <= purchase.order_units.ceil_div(offer.pack_size)
   }
 }
 

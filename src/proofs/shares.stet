@@ -73,26 +73,6 @@ proof fn alike_lines_agree(lines: [Line], purchases: [Purchase], first: Int) {
   )
 }
 
-proof fn one_more_refund(
-  received: [Int],
-  weights: [Int],
-  whole: Int,
-  largest: Int,
-  at: Int,
-  refund: Int,
-  drop: Int,
-) {
-  require 0 <= at < weights.size, every weight in weights { weight >= 0 }, drop >= 0
-  require is_within_shares(received, weights, whole, largest)
-  require refund == 0 or whole > 0 and received[at] + refund <= drop * weights[at] / whole
-  claim is_within_shares(
-    received.with_item_at(at, received[at] + refund),
-    weights,
-    whole,
-    max(largest, drop),
-  )
-}
-
 proof fn shares_add_up(received: [Int], weights: [Int], whole: Int, drop: Int) {
   require whole == weights.sum(), every weight in weights { weight >= 0 }, drop >= 0
   require is_within_shares(received, weights, whole, drop)
