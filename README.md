@@ -76,12 +76,14 @@ pub fn refund_due(order: Order, offers: [Offer], now: Moment) -> Int {
 ## What's proved, and what's tested
 Proved of the library's `Ledger` and `History`, for every input:
 - **Orders.** An order is accepted exactly if its id is new, it has lines with different ids, its goods cover its coupons, and its cents and units fit in 64 bits. Each line is filed under its own id, with its own product, category, units and price, and with shares of the order's coupon and delivery that are less than a cent from exact.
+- **Joint purchases.** A line's joint purchase adds up the units, shelf prices, coupons and delivery shares of exactly the lines alike to it. With none alike, it's just that line.
 - **The cap.** Total refunds on a line never exceed the cents paid for it, and those amounts add up to what the buyer was charged for the order. The ledger never forgets a refund.
 - **Refusals.** A claim is refused exactly if its line is unknown, its goods are excluded, or it comes before the purchase or after the window and the grace days. The first of those is the one named. A window is as long as the policy says for the line's category, up to about 36,000 years.
-- **The best offer** is for the line's product, and was in stock, within the window, open to the buyer at that quantity and not excluded. Its total is the whole packs that cover the line, plus its delivery for that line alone. Those packs meet its minimum, its limit and its stock. No such offer is cheaper, a tie goes to the first, and one is found whenever any beats what was paid.
-- **The refund** is exactly the further drop. So the same claim made again pays nothing, and if the offers and the policy stay the same, claiming early and again later pays as much in all as waiting. Without a lower price per unit, a refund is never more than the order's delivery charge.
-- **A decision's figures** are the line's and the best offer's own, their parts add up, and the formula above gives the refund from them.
-- **Rejections.** The offers listed are exactly the product's others that look cheaper. Each has its true total and at least one reason, and every reason is true. Of the first three rows of reasons above, all that apply are given.
+- **The best offer** is for the line's product, and was in stock, within the window, open to the buyer at that quantity and not excluded. Its total is the whole packs that cover the joint purchase, plus its delivery for those packs. Those packs meet its minimum, its limit and its stock. No such offer is cheaper, a tie goes to the first, and one is found whenever any beats what was paid for the joint purchase.
+- **The refund** is exactly the line's share of the joint drop, rounded down, less its own earlier refunds, or 0. So the same claim made again pays nothing, and if the offers and the policy stay the same, claiming early and again later pays a line as much in all as waiting. Without a price per unit below the joint purchase's average, a refund is never more than the order's delivery charge.
+- **Alike lines share one drop.** However often and in whatever order they're claimed, those claims never pay more in all than the largest joint drop that any of them found, even if the offers or the policy change.
+- **A decision's figures** are the line's, the joint purchase's and the best offer's own, their parts add up, and the formula above gives the refund from them. It has `together` exactly if two or more lines are alike.
+- **Rejections.** The offers listed are exactly the product's others that look cheaper than the joint purchase. Each has its true total and at least one reason, and every reason is true. Of the first three rows of reasons above, all that apply are given.
 - **Safety.** Adding an order, recording a refund or settling a claim changes no other line, and changes nothing if it's refused. Neither they nor building a history can panic, unless memory runs out.
 
 The proofs stop at the library's calls, and take the orders, offers, earlier refunds and times that it's given as true.
@@ -91,8 +93,8 @@ Only tested:
 - The order of an offer's reasons, that none is repeated, and that one about its timing or its price is given when it has other reasons too.
 - Which error a refused order, refund or history gets.
 - The command and its JSON, including that it passes each refund and claim to the right line.
-- Speed. It decides 200,000 claims over 10,000 products with ten offers each in about a second. Each claim reads all of its product's offers, even old ones, and the policy's lists of exclusions. Each line keeps its own copy of the order's id and buyer.
+- Speed. It decides 200,000 claims over 10,000 products with ten offers each in about a second, and claims on 100,000 alike lines in less. Each claim reads all of its product's offers, even old ones, and the policy's lists of exclusions. Each line keeps its own copy of the order's id and buyer.
 
-Whole decisions are also compared with a slow model (src/model.tests), over runs of claims and refunds on orders of up to four lines.
+Whole decisions are also compared with a slow model (src/model.tests), over runs of claims and refunds on orders of up to four lines. Another test there spreads a purchase over several lines, and checks that only the odd cents change.
 
 Numbers' ranges, an offer's dates and limits, and the order of its stock levels are checked at run time. Bad JSON is refused, and building such a value in code panics.
