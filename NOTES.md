@@ -1,19 +1,21 @@
 # Notes
 
 ## Open questions
-Each has the answer that the program gives today.
-- **Should a line that was refunded in full still count in its joint purchase?** It does, since returns aren't recorded. So a buyer who sends back one of two $10 boxes still meets a minimum of 2, and gets $2 on the other when the price falls to $8. With both boxes on one line they'd get nothing.
+None.
 
 ## Rules that must always hold
 1. An offer counts only if it was in stock, within the window and open to that buyer at that quantity, and the policy doesn't exclude it.
 2. The buyer gets the cheapest offer that counts, and its seller would have sold just the packs that are priced.
-3. A repeated claim pays only the further drop, so claiming early and again later pays each line just as much as waiting.
-4. Total refunds on a line never exceed the cents paid for it.
+3. A repeated claim pays only the further drop, so claiming early and again later pays each line just as much as waiting. This holds of any claims with no return of that order's product between them.
+4. Claims, returns and other refunds never give back more on a line than was paid for it. Once every pack is back, with no shortfall, they total exactly that.
 5. What an order's lines are said to have cost adds up to what the buyer paid, so no coupon is refunded as cash.
 6. Every cheaper-looking offer that wasn't used comes with a true reason. No false reason is given, and no other offer is listed.
-7. A decision's `paid_cents`, `cost` and `already_refunded_cents` are the claimed line's own, its `best` and `rejected` are the joint purchase's, and they agree with its refund.
-8. However often and in whatever order alike lines are claimed, those claims never pay more in all than the largest joint drop that any of them found.
+7. A decision's `paid_cents`, `cost` and `already_refunded_cents` are those of the claimed line's kept packs, its `best` and `rejected` are the joint purchase's, and they agree with its refund.
+8. However often and in whatever order alike lines are claimed, those claims never pay more in all than the largest joint drop that any of them found. This too holds of any claims with no return of that order's product between them.
 9. A line with none alike is priced alone, and its share is the whole drop.
+10. A claim counts only kept packs, on its own line and on the others. A line with nothing kept is in no joint purchase.
+11. A return pays its value, less the part of it that was refunded before, and changes no other line's cost or refunds. A shortfall on an earlier return is never paid later.
+12. Listing one run's payouts and returns, in order, in the next run's `refunds` gives the same answers as one long run.
 
 ## Other rules
 - A window starts at the moment of purchase, and a day is 24 hours. A window, an offer and the time to claim each include their start and not their end.
@@ -24,11 +26,12 @@ Each has the answer that the program gives today.
 - The buyer's coupon doesn't apply to the later offer.
 - An offer that was already running at the purchase counts.
 - No offer counts in a window of 0 days, though a claim in the grace days is still decided.
-- Every recorded refund counts against its line's claims. Returned packs aren't recorded, so the whole quantity is still compared.
+- A refund without `packs` is only money. It counts against its line's claims and returns, and the packs still count, even on a line that was refunded in full.
+- Claims and returns take effect in the order listed, whatever their times. So a claim that's listed after a return counts only the kept packs, even if it's dated earlier.
 - An order's coupon and delivery are shared by the lines' values after their own coupons. Odd cents go to the largest remainders, then to the earlier line. If every line is free, they share equally.
 - An offer looks cheaper if its price per unit is below the joint purchase's average shelf price per unit, or its delivered total is below what was paid.
 - Of two equally cheap offers, the one listed first is the best.
 - The best offer's `packs` cover the joint purchase. Its `available_at` is the first moment that counts at which it had stock for the order's total of the product.
-- Money is never taken back.
+- Money is never taken back, even if the kept packs wouldn't have earned a drop that was paid.
 - Ids and names match exactly, including case. An offer's empty list of regions or groups admits nobody.
 - An unknown JSON field, a repeated id, or an order whose cents or units don't fit in 64 bits is bad input.
