@@ -3,6 +3,7 @@
 
 pub module
 
+import ./src/accounts
 import ./src/amounts
 import ./src/comparison
 import ./src/eligibility
@@ -15,8 +16,8 @@ import ./src/policy
 import ./src/rejections
 
 pub type Ledger = ledger.Ledger
-pub type LineId = ledger.LineId
-pub type Account = ledger.Account
+pub type LineId = accounts.LineId
+pub type Account = accounts.Account
 pub type Purchase = orders.Purchase
 pub type JointPurchase = joint.JointPurchase
 pub type RefundError = ledger.RefundError

@@ -1,6 +1,7 @@
 // The same goods on several lines of an order are judged as one purchase.
+import ./accounts { LineId }
 import ./history { History }
-import ./ledger { Decision, Ledger, LineId, Together }
+import ./ledger { Decision, Ledger, Together }
 import ./offers { Charge, Offer }
 import ./orders { Line, Order }
 import ./rejections { Rejection }

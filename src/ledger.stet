@@ -1,4 +1,5 @@
 // The library's entry point. A ledger holds orders and their refunds, and settles claims on them.
+import ./accounts { Account, LineId }
 import ./amounts { Cents, Quantity }
 import ./comparison { Comparison, best_comparison, is_best }
 import ./eligibility { Inquiry }
@@ -6,12 +7,6 @@ import ./history { History }
 import ./orders { Cost, Line, Order, OrderError, Purchase, are_joined }
 import ./policy { Policy }
 import ./rejections { Rejection, explain, explains_all, explains_truly }
-
-pub data LineId { order: Text, line: Text }
-
-pub type Account { pub readonly purchase: Purchase, pub readonly refunded_cents: Cents }
-  // Total refunds on a line never exceed the cents paid for it.
-  claim @refunded_cents <= @purchase.cost.paid_cents()
 
 pub type Ledger { order_ids: Set<Text>, pub readonly accounts: Map<LineId, Account> }
   claim every id, _ in @accounts { @order_ids.has(id.order) }
@@ -108,7 +103,7 @@ pub fn Ledger.add_order(edit self, order: Order) fails OrderError {
     }
 
     id = LineId { order: order.id, line: order.lines[at].id }
-    @accounts[id] = Account { purchase, refunded_cents: 0 }
+    @accounts[id] = Account.new(purchase)
   }
 
   prove filed_purchases(@accounts, order) == to_file
@@ -124,7 +119,7 @@ pub fn Ledger.record_refund(edit self, id: LineId, cents: Cents) fails RefundErr
 
   edit account = @accounts.get(id) else fail :unknown_line
   if cents > account.unrefunded_cents() { fail :more_than_paid }
-  account.refunded_cents += cents
+  account.add_refund(cents)
 }
 
 // Decides a claim without recording its refund, as for a page that shows what could be claimed.
@@ -138,7 +133,7 @@ pub fn Ledger.preview(
   spec refusal = @refusal(id, claimed_at, policy)
   claim succeeds == (refusal is none)
   claim if fails given { given == refusal }
-  claim if succeeds { @accounts[id].is_right(result, claimed_at, policy, history) }
+  claim if succeeds { result.is_right(@accounts[id], claimed_at, policy, history) }
   claim if succeeds { result.refund_cents <= @accounts[id].unrefunded_cents() }
 
   account = @accounts.get(id) else fail :unknown_line
@@ -183,7 +178,7 @@ pub fn Ledger.settle(
   claim succeeds == (refusal is none)
   claim if fails given { given == refusal }
   claim if succeeds {
-    (old @accounts)[id].is_right(result, claimed_at, policy, history)
+    result.is_right((old @accounts)[id], claimed_at, policy, history)
   }
 
   claim if succeeds {
@@ -193,7 +188,7 @@ pub fn Ledger.settle(
   claim if fails { identical(self, old self) }
 
   decision = @preview(id, claimed_at, policy, history)
-  @accounts[id].refunded_cents += decision.refund_cents
+  @accounts[id].add_refund(decision.refund_cents)
   decision
 }
 
@@ -225,36 +220,37 @@ spec fn Ledger.refusal(self, id: LineId, claimed_at: Moment, policy: Policy) -> 
 
 // A decision is right if it brings the line's refunds up to its share of the joint drop, or pays
 // nothing if they've already reached it.
-spec fn Account.is_right(
+spec fn Decision.is_right(
   self,
-  decision: Decision,
+  account: Account,
   claimed_at: Moment,
   policy: Policy,
   history: History,
 ) -> Bool {
-  inquiry = Inquiry { policy, purchase: @purchase, claimed_at }
-  offers = history.offers_for(@purchase.product)
-  drop = joint_drop(@purchase, decision.best)
-  is_best(inquiry, offers, decision.best)
-    and @refunded_cents + decision.refund_cents == max(@refunded_cents, share_due(@purchase, drop))
-    and decision.refund_cents <= drop
-    and @agrees_with(decision)
-    and explains_all(@purchase.joint, offers, decision.best, decision.rejected)
-    and explains_truly(inquiry, offers, decision.best, decision.rejected)
+  inquiry = Inquiry { policy, purchase: account.purchase, claimed_at }
+  offers = history.offers_for(account.purchase.product)
+  drop = joint_drop(account.purchase, @best)
+  is_best(inquiry, offers, @best)
+    and account.refunded_cents + @refund_cents
+      == max(account.refunded_cents, share_due(account.purchase, drop))
+    and @refund_cents <= drop
+    and @agrees_with(account)
+    and explains_all(account.purchase.joint, offers, @best, @rejected)
+    and explains_truly(inquiry, offers, @best, @rejected)
 }
 
 // Whether a decision shows this account's figures, and a buyer who checks it gets the same refund.
-spec fn Account.agrees_with(self, decision: Decision) -> Bool {
-  Decision { refund_cents, already_refunded_cents, paid_cents, cost, together, best, .. } = decision
-  share = share_due(@purchase, joint_drop(@purchase, best))
-  cost == @purchase.cost
-    and already_refunded_cents == @refunded_cents
+spec fn Decision.agrees_with(self, account: Account) -> Bool {
+  Decision { refund_cents, already_refunded_cents, paid_cents, cost, together, best, .. } = self
+  share = share_due(account.purchase, joint_drop(account.purchase, best))
+  cost == account.purchase.cost
+    and already_refunded_cents == account.refunded_cents
     and paid_cents == cost.shelf_cents - cost.coupon_cents + cost.delivery_cents
     and refund_cents == max(share - already_refunded_cents, 0)
-    and (together is none) == (@purchase.joint.lines == 1)
+    and (together is none) == (account.purchase.joint.lines == 1)
     and if together is some(shown) {
-      shown.lines == @purchase.joint.lines
-        and shown.paid_cents == @purchase.joint.cost.paid_cents()
+      shown.lines == account.purchase.joint.lines
+        and shown.paid_cents == account.purchase.joint.cost.paid_cents()
         and shown.share_cents == share
     } else {
       refund_cents
@@ -283,10 +279,4 @@ spec fn adds_refund(
     and later.get(id) is some(now)
     and now.refunded_cents == was.refunded_cents + cents
     and every other: LineId { other == id or later.get(other) == earlier.get(other) }
-}
-
-fn Account.unrefunded_cents(self) -> Int {
-  claim @refunded_cents + result == @purchase.cost.paid_cents()
-
-  @purchase.cost.paid_cents() - @refunded_cents
 }

@@ -1,9 +1,10 @@
 // Compares the ledger with a slow model of the spec, in small worlds where everything happens at
 // midnight. The model tries each day and counts out packs and odd cents one at a time.
+import ./accounts { LineId }
 import ./comparison { Comparison }
 import ./eligibility { Reason }
 import ./history { History }
-import ./ledger { Decision, Ledger, LineId, Refusal, Together }
+import ./ledger { Decision, Ledger, Refusal, Together }
 import ./offers { Charge, Delivery, Offer }
 import ./orders { Buyer, Cost, Line, Order }
 import ./policy { Policy }

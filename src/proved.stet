@@ -1,12 +1,13 @@
 // Rules about several calls of the library. Nothing needs to call these.
 part proofs/shares
 
+import ./accounts { Account, LineId }
 import ./amounts { Cents }
 import ./comparison { Comparison, is_best }
 import ./eligibility { Inquiry, counts }
 import ./history { History }
 import ./joint { alike_shelf_cents, alike_to, alike_units, are_alike, with_costs }
-import ./ledger { Account, Ledger, LineId, filed_purchases, remembers, share_due }
+import ./ledger { Ledger, filed_purchases, remembers, share_due }
 import ./offers { Offer }
 import ./orders { Line, Order, Purchase, are_joined }
 import ./policy { Policy }
