@@ -15,6 +15,10 @@ import ./src/orders
 import ./src/policy
 import ./src/rejections
 
+pub type Count = amounts.Count
+
+pub type Kept = accounts.Kept
+
 pub type Ledger = ledger.Ledger
 pub type LineId = accounts.LineId
 pub type Account = accounts.Account

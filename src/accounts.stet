@@ -1,15 +1,57 @@
-// One line's account: what was bought, and the money that has been given back.
-import ./amounts { Cents }
-import ./orders { Purchase }
+// One line's account: what was bought, what's still kept, and the money that has been given back.
+import ./amounts { Cents, Count, Quantity }
+import ./orders { Cost, Line, Purchase }
 
 pub data LineId { order: Text, line: Text }
 
-pub type Account { pub readonly purchase: Purchase, pub readonly refunded_cents: Cents }
-  // Total refunds on a line never exceed the cents paid for it.
-  claim @refunded_cents <= @purchase.cost.paid_cents()
+pub type Account {
+  pub readonly purchase: Purchase,  // As it was at the checkout, whatever has come back since.
+  pub readonly pack_size: Quantity,
+  pub readonly bought_packs: Quantity,
+  pub readonly price_cents: Cents,
+  pub readonly refunded_cents: Cents,  // By claims, returns and other refunds.
+  pub readonly kept: Kept,
+}
+  // Total refunds on a line never exceed the cents paid for it, whatever the kept packs still get.
+  claim @refunded_cents + @kept.unrefunded_cents() <= @purchase.cost.paid_cents()
+  claim @purchase.units == @bought_packs * @pack_size
+    and @purchase.cost.shelf_cents == @bought_packs * @price_cents
+  claim @kept.packs <= @bought_packs
+    and is_part_of(@kept.cost, @purchase.cost, @kept.packs, @bought_packs)
+  // Until there's a return, the kept packs are the whole line.
+  claim if @kept.packs == @bought_packs {
+    @kept.cost == @purchase.cost and @kept.refunded_cents == @refunded_cents
+  }
 
-internal fn Account.new(take purchase: Purchase) -> Account {
-  Account { purchase, refunded_cents: 0 }
+// The packs that haven't been returned, what they cost, and the refunds on them.
+pub data Kept { packs: Count, cost: Cost, refunded_cents: Cents }
+  where refunded_cents <= cost.paid_cents()
+
+pub data Return {
+  refund_cents: Cents,  // What's due now: the value, less the part that was refunded before.
+  value_cents: Cents,   // How much less the kept packs cost than before.
+  kept_packs: Count,
+}
+
+pub spec fn is_part_of(part: Cost, whole: Cost, packs: Int, all_packs: Int) -> Bool {
+  all_packs > 0
+    and part.shelf_cents == whole.shelf_cents * packs / all_packs
+    and part.coupon_cents == whole.coupon_cents * packs / all_packs
+    and part.delivery_cents == whole.delivery_cents * packs / all_packs
+}
+
+internal fn Account.new(take purchase: Purchase, line: Line) -> Account {
+  proved require purchase.units == line.packs * line.pack_size,
+    purchase.cost.shelf_cents == line.packs * line.price_cents
+
+  Account {
+    pack_size: line.pack_size,
+    bought_packs: line.packs,
+    price_cents: line.price_cents,
+    refunded_cents: 0,
+    kept: Kept { packs: line.packs, cost: purchase.cost, refunded_cents: 0 },
+    purchase,
+  }
 }
 
 internal fn Account.unrefunded_cents(self) -> Int {
@@ -21,5 +63,66 @@ internal fn Account.unrefunded_cents(self) -> Int {
 internal fn Account.add_refund(edit self, cents: Cents) {
   proved require cents <= @unrefunded_cents()
 
-  @refunded_cents += cents
+  self = Account { ..self, refunded_cents: @refunded_cents + cents, kept: @kept.with_refund(cents) }
+}
+
+// Works out a return of that many packs, and changes nothing.
+internal fn Account.return_of(self, packs: Quantity) -> Return {
+  proved require packs <= @kept.packs
+
+  paid_cents = @kept.cost.paid_cents()
+  kept_packs = @kept.packs - packs
+  value_cents = paid_cents - @cost_of(kept_packs).paid_cents()
+  refund_cents = if paid_cents == 0 {
+    0
+  } else {
+    part_of(value_cents, @kept.unrefunded_cents(), paid_cents)
+  }
+
+  Return { refund_cents, value_cents, kept_packs }
+}
+
+// Records a return for which `cents` were really paid, which may be more or less than was due.
+internal fn Account.add_return(edit self, packs: Quantity, cents: Cents) {
+  proved require packs <= @kept.packs, cents <= @unrefunded_cents()
+
+  due = @return_of(packs)
+  kept = Kept {
+    packs: due.kept_packs,
+    cost: @cost_of(due.kept_packs),
+    refunded_cents: @kept.refunded_cents - (due.value_cents - due.refund_cents),
+  }
+
+  excess_cents = max(cents - due.refund_cents, 0)
+  self = Account {
+    ..self,
+    refunded_cents: @refunded_cents + cents,
+    kept: kept.with_refund(excess_cents),
+  }
+}
+
+// This starts from the line's original cost each time, so that rounding doesn't build up.
+fn Account.cost_of(self, packs: Count) -> Cost {
+  proved require packs <= @bought_packs
+  claim is_part_of(result, @purchase.cost, packs, @bought_packs)
+
+  Cost {
+    shelf_cents: packs * @price_cents,
+    coupon_cents: part_of(@purchase.cost.coupon_cents, packs, @bought_packs),
+    delivery_cents: part_of(@purchase.cost.delivery_cents, packs, @bought_packs),
+  }
+}
+
+fn part_of(cents: Cents, part: Count, whole: Quantity) -> Cents {
+  require part <= whole
+  claim result == cents * part / whole
+
+  cents.mul_div(part, whole, :floor) else never
+}
+
+internal fn Kept.unrefunded_cents(self) -> Cents { @cost.paid_cents() - @refunded_cents }
+
+// The refunds on the kept packs stop at what they cost. Any more makes up an earlier shortfall.
+fn Kept.with_refund(self, cents: Cents) -> Kept {
+  Kept { ..self, refunded_cents: @refunded_cents + min(cents, @unrefunded_cents()) }
 }

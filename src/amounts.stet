@@ -6,6 +6,9 @@ pub type Cents = Int where it >= 0
 // A number of packs, or of a product's units. Each product has one unit, such as a gram or a sheet.
 pub type Quantity = Int where it >= 1
 
+// A number of packs, units or lines that may be none at all.
+pub type Count = Int where it >= 0
+
 // Whether a share is less than a cent away from exactly `part / whole` of the amount.
 pub spec fn is_share_of(share: Int, amount: Int, part: Int, whole: Int) -> Bool {
   (share - 1) * whole < amount * part < (share + 1) * whole

@@ -103,7 +103,7 @@ pub fn Ledger.add_order(edit self, order: Order) fails OrderError {
     }
 
     id = LineId { order: order.id, line: order.lines[at].id }
-    @accounts[id] = Account.new(purchase)
+    @accounts[id] = Account.new(purchase, order.lines[at])
   }
 
   prove filed_purchases(@accounts, order) == to_file
