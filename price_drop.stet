@@ -1,5 +1,5 @@
 // Decides refunds under a store's promise to match later price drops. Add orders to a `Ledger`, and
-// settle each claim against a `Policy` and a `History` of offers.
+// settle each claim against a `Policy` and a `History` of offers. It settles returns too.
 
 pub module
 
@@ -14,8 +14,6 @@ import ./src/offers
 import ./src/orders
 import ./src/policy
 import ./src/rejections
-
-pub type Count = amounts.Count
 
 pub type Kept = accounts.Kept
 
@@ -47,9 +45,11 @@ pub type Cost = orders.Cost
 pub type Comparison = comparison.Comparison
 pub type Rejection = rejections.Rejection
 pub type Reason = eligibility.Reason
+pub type Return = accounts.Return
 pub type Refusal = ledger.Refusal
 
 pub type Cents = amounts.Cents
 pub type Quantity = amounts.Quantity
+pub type Count = amounts.Count
 pub type PacksInStock = offers.PacksInStock
 pub type Days = policy.Days

@@ -5,14 +5,7 @@ import ./ledger { Decision, Ledger, Together }
 import ./offers { Charge, Offer }
 import ./orders { Line, Order }
 import ./rejections { Rejection }
-import ./samples { day, sample_line, sample_offer, sample_order, sample_policy }
-
-// Single boxes of tea, at $10 each.
-fn boxes(id: Str, packs: Int = 1) -> Line { Line { ..sample_line(), id, pack_size: 1, packs } }
-
-fn offer_at(price_cents: Int, pack_size: Int = 1) -> Offer {
-  Offer { ..sample_offer(), pack_size, price_cents, starts_at: day(1) }
-}
+import ./samples { boxes, day, offer_at, sample_order, sample_policy }
 
 fn ledger_of(take lines: List<Line>, delivery_cents: Int = 0) -> Ledger {
   var ledger = Ledger.new()

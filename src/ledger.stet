@@ -1,5 +1,5 @@
-// The library's entry point. A ledger holds orders and their refunds, and settles claims on them.
-import ./accounts { Account, LineId }
+// The library's entry point. A ledger holds orders, and settles their claims and returns.
+import ./accounts { Account, LineId, Return }
 import ./amounts { Cents, Quantity }
 import ./comparison { Comparison, best_comparison, is_best }
 import ./eligibility { Inquiry }
@@ -7,8 +7,13 @@ import ./history { History }
 import ./orders { Cost, Line, Order, OrderError, Purchase, are_joined }
 import ./policy { Policy }
 import ./rejections { Rejection, explain, explains_all, explains_truly }
+import ./returned { Returned }
 
-pub type Ledger { order_ids: Set<Text>, pub readonly accounts: Map<LineId, Account> }
+pub type Ledger {
+  order_ids: Set<Text>,
+  pub readonly accounts: Map<LineId, Account>,
+  returned: Returned,
+}
   claim every id, _ in @accounts { @order_ids.has(id.order) }
   // Nothing makes the ledger forget a refund, or change what was paid.
   claim every pub method { remembers(old @accounts, @accounts) }
@@ -28,17 +33,25 @@ pub table RefundError | message: Str {
   more_than_paid      | "the line's refunds would exceed what was paid for it"
 }
 
-// Why a claim wasn't considered at all.
-pub type Refusal = unknown_line | excluded_goods | before_purchase | too_late
+// Why a claim or a return wasn't considered at all.
+pub type Refusal =
+  | unknown_line
+  | excluded_goods
+  | before_purchase
+  | too_late
+  | all_returned
+  | too_many_packs
 
-// `best` and `rejected` describe the joint purchase of the claimed line and those alike to it.
+// `best` and `rejected` describe the joint purchase of the claimed line and those alike to it. Only
+// kept packs count, in those and in the line's own figures.
 pub data Decision {
   refund_cents: Cents,  // What's due now.
   already_refunded_cents: Cents,
   paid_cents: Cents,
   cost: Cost,
-  together: Together?,  // None if no other line is alike to this one.
-  best: Comparison?,    // None if no offer that counts beats what was paid.
+  kept_packs: Quantity? = none,  // None if this line has had no return.
+  together: Together?,           // None if no other line is alike to this one.
+  best: Comparison?,             // None if no offer that counts beats what was paid.
   rejected: List<Rejection>,
 }
 
@@ -51,7 +64,7 @@ pub data Together {
 pub fn Ledger.new() -> Ledger {
   claim result.order_ids.is_empty() and result.accounts.is_empty()
 
-  Ledger { order_ids: Set(), accounts: Map() }
+  Ledger { order_ids: Set(), accounts: Map(), returned: Returned.new() }
 }
 
 pub fn Ledger.add_order(edit self, order: Order) fails OrderError {
@@ -109,8 +122,8 @@ pub fn Ledger.add_order(edit self, order: Order) fails OrderError {
   prove filed_purchases(@accounts, order) == to_file
 }
 
-// Records money that was given back outside this ledger: for an earlier claim, a return or
-// goodwill. It counts against later claims.
+// Records money that was given back outside this ledger: for an earlier claim or goodwill. It
+// counts against later claims and returns.
 pub fn Ledger.record_refund(edit self, id: LineId, cents: Cents) fails RefundError {
   claim never panics
   claim succeeds == (old @accounts.get(id) is some(was) and cents <= was.unrefunded_cents())
@@ -120,6 +133,14 @@ pub fn Ledger.record_refund(edit self, id: LineId, cents: Cents) fails RefundErr
   edit account = @accounts.get(id) else fail :unknown_line
   if cents > account.unrefunded_cents() { fail :more_than_paid }
   account.add_refund(cents)
+}
+
+// The purchase that a claim on the line is judged as. It counts only kept packs, on this line and
+// on the order's others. It's none if the line is unknown, or has nothing kept.
+pub fn Ledger.kept_purchase(self, id: LineId) -> Purchase? {
+  account = try @accounts.get(id)
+  if account.kept.packs == 0 { return none }
+  @returned.kept_purchase(id, account)
 }
 
 // Decides a claim without recording its refund, as for a page that shows what could be claimed.
@@ -133,14 +154,21 @@ pub fn Ledger.preview(
   spec refusal = @refusal(id, claimed_at, policy)
   claim succeeds == (refusal is none)
   claim if fails given { given == refusal }
-  claim if succeeds { result.is_right(@accounts[id], claimed_at, policy, history) }
-  claim if succeeds { result.refund_cents <= @accounts[id].unrefunded_cents() }
+  claim if succeeds { @is_right(id, result, claimed_at, policy, history) }
+  claim if succeeds { result.refund_cents <= @accounts[id].kept.unrefunded_cents() }
 
   account = @accounts.get(id) else fail :unknown_line
-  purchase = account.purchase
-  if policy.excludes_goods(purchase) { fail :excluded_goods }
-  if claimed_at < purchase.bought_at { fail :before_purchase }
-  if policy.is_too_late_to_claim(purchase, claimed_at) { fail :too_late }
+  if policy.excludes_goods(account.purchase) { fail :excluded_goods }
+  if claimed_at < account.purchase.bought_at { fail :before_purchase }
+  if policy.is_too_late_to_claim(account.purchase, claimed_at) { fail :too_late }
+  if account.kept.packs == 0 { fail :all_returned }
+
+  // Most claims follow no return, and those needn't copy the purchase.
+  purchase = if @returned.has_product(id, account) {
+    @returned.kept_purchase(id, account)
+  } else {
+    account.purchase
+  }
 
   inquiry = Inquiry { policy, purchase, claimed_at }
   offers = history.offers_for(purchase.product)
@@ -150,10 +178,11 @@ pub fn Ledger.preview(
   drop = if best is some(cheaper) { joint.cost.paid_cents() - cheaper.total_cents } else { 0 }
   share_cents = joint.share_of(drop, paid_cents)
   Decision {
-    refund_cents: max(share_cents - account.refunded_cents, 0),
-    already_refunded_cents: account.refunded_cents,
+    refund_cents: max(share_cents - account.kept.refunded_cents, 0),
+    already_refunded_cents: account.kept.refunded_cents,
     paid_cents,
     cost: purchase.cost,
+    kept_packs: if account.kept.packs < account.bought_packs { account.kept.packs } else { none },
     together: if joint.lines > 1 {
       Together { lines: joint.lines, paid_cents: joint.cost.paid_cents(), share_cents }
     } else {
@@ -177,9 +206,7 @@ pub fn Ledger.settle(
   spec refusal = (old self).refusal(id, claimed_at, policy)
   claim succeeds == (refusal is none)
   claim if fails given { given == refusal }
-  claim if succeeds {
-    result.is_right((old @accounts)[id], claimed_at, policy, history)
-  }
+  claim if succeeds { (old self).is_right(id, result, claimed_at, policy, history) }
 
   claim if succeeds {
     adds_refund(old @accounts, @accounts, id, result.refund_cents)
@@ -190,6 +217,34 @@ pub fn Ledger.settle(
   decision = @preview(id, claimed_at, policy, history)
   @accounts[id].add_refund(decision.refund_cents)
   decision
+}
+
+// Works out a return without recording it. The store has already accepted the goods, so there's no
+// policy to ask.
+pub fn Ledger.preview_return(self, id: LineId, packs: Quantity, returned_at: Moment) -> Return
+    fails Refusal {
+  account = @accounts.get(id) else fail :unknown_line
+  if returned_at < account.purchase.bought_at { fail :before_purchase }
+  if packs > account.kept.packs { fail :too_many_packs }
+  account.return_of(packs)
+}
+
+// Records a return and its refund, which the caller then owes to the buyer.
+pub fn Ledger.settle_return(edit self, id: LineId, packs: Quantity, returned_at: Moment) -> Return
+    fails Refusal {
+  due = @preview_return(id, packs, returned_at)
+  @add_return(id, packs, due.refund_cents)
+  due
+}
+
+fn Ledger.add_return(edit self, id: LineId, packs: Quantity, cents: Cents) {
+  proved require @accounts.get(id) is some(account)
+    and packs <= account.kept.packs
+    and cents <= account.unrefunded_cents()
+
+  was = @accounts[id]
+  @accounts[id].add_return(packs, cents)
+  @returned.add(id, was, @accounts[id])
 }
 
 spec fn is_filed(accounts: Map<LineId, Account>, order: Order, line: Line) -> Bool {
@@ -215,42 +270,48 @@ spec fn Ledger.refusal(self, id: LineId, claimed_at: Moment, policy: Policy) -> 
   if policy.excluded_categories.has(purchase.category) { return :excluded_goods }
   if claimed_at < purchase.bought_at { return :before_purchase }
   if policy.is_too_late_to_claim(purchase, claimed_at) { return :too_late }
+  if account.kept.packs == 0 { return :all_returned }
   none
 }
 
-// A decision is right if it brings the line's refunds up to its share of the joint drop, or pays
-// nothing if they've already reached it.
-spec fn Decision.is_right(
+// A decision is right if it brings the kept packs' refunds up to their share of the joint drop, or
+// pays nothing if they've already reached it.
+spec fn Ledger.is_right(
   self,
-  account: Account,
+  id: LineId,
+  decision: Decision,
   claimed_at: Moment,
   policy: Policy,
   history: History,
 ) -> Bool {
-  inquiry = Inquiry { policy, purchase: account.purchase, claimed_at }
-  offers = history.offers_for(account.purchase.product)
-  drop = joint_drop(account.purchase, @best)
-  is_best(inquiry, offers, @best)
-    and account.refunded_cents + @refund_cents
-      == max(account.refunded_cents, share_due(account.purchase, drop))
-    and @refund_cents <= drop
-    and @agrees_with(account)
-    and explains_all(account.purchase.joint, offers, @best, @rejected)
-    and explains_truly(inquiry, offers, @best, @rejected)
+  account = @accounts.get(id) else return false
+  purchase = @kept_purchase(id) else return false
+  inquiry = Inquiry { policy, purchase, claimed_at }
+  offers = history.offers_for(purchase.product)
+  drop = joint_drop(purchase, decision.best)
+  refunded = account.kept.refunded_cents
+  is_best(inquiry, offers, decision.best)
+    and refunded + decision.refund_cents == max(refunded, share_due(purchase, drop))
+    and decision.refund_cents <= drop
+    and decision.agrees_with(account, purchase)
+    and explains_all(purchase.joint, offers, decision.best, decision.rejected)
+    and explains_truly(inquiry, offers, decision.best, decision.rejected)
 }
 
-// Whether a decision shows this account's figures, and a buyer who checks it gets the same refund.
-spec fn Decision.agrees_with(self, account: Account) -> Bool {
+// Whether a decision shows the kept packs' figures, and a buyer who checks it gets the same refund.
+spec fn Decision.agrees_with(self, account: Account, purchase: Purchase) -> Bool {
   Decision { refund_cents, already_refunded_cents, paid_cents, cost, together, best, .. } = self
-  share = share_due(account.purchase, joint_drop(account.purchase, best))
-  cost == account.purchase.cost
-    and already_refunded_cents == account.refunded_cents
+  share = share_due(purchase, joint_drop(purchase, best))
+  cost == account.kept.cost
+    and already_refunded_cents == account.kept.refunded_cents
+    and (@kept_packs is none) == (account.kept.packs == account.bought_packs)
+    and (@kept_packs is not some(packs) or packs == account.kept.packs)
     and paid_cents == cost.shelf_cents - cost.coupon_cents + cost.delivery_cents
     and refund_cents == max(share - already_refunded_cents, 0)
-    and (together is none) == (account.purchase.joint.lines == 1)
+    and (together is none) == (purchase.joint.lines == 1)
     and if together is some(shown) {
-      shown.lines == account.purchase.joint.lines
-        and shown.paid_cents == account.purchase.joint.cost.paid_cents()
+      shown.lines == purchase.joint.lines
+        and shown.paid_cents == purchase.joint.cost.paid_cents()
         and shown.share_cents == share
     } else {
       refund_cents

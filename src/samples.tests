@@ -11,6 +11,9 @@ pub fn sample_line() -> Line {
   Line { id: "1", product: "tea", category: "food", pack_size: 6, packs: 2, price_cents: 1000 }
 }
 
+// Single boxes of tea, at $10 each.
+pub fn boxes(id: Str, packs: Int = 1) -> Line { Line { ..sample_line(), id, pack_size: 1, packs } }
+
 pub fn sample_order() -> Order {
   Order { id: "A", buyer: Buyer { region: "north" }, placed_at: day(0), lines: [sample_line()] }
 }
@@ -48,6 +51,10 @@ pub fn sample_offer() -> Offer {
     starts_at: day(2),
     stock: [stock_on(-100, 1000)],
   }
+}
+
+pub fn offer_at(price_cents: Int, pack_size: Int = 1) -> Offer {
+  Offer { ..sample_offer(), pack_size, price_cents, starts_at: day(1) }
 }
 
 pub fn sample_policy() -> Policy {
