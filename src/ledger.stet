@@ -31,6 +31,7 @@ pub spec fn remembers(earlier: Map<LineId, Account>, later: Map<LineId, Account>
 pub table RefundError | message: Str {
   unknown_line        | "there's no such line"
   more_than_paid      | "the line's refunds would exceed what was paid for it"
+  too_many_packs      | "it returns more packs than are still kept"
 }
 
 // Why a claim or a return wasn't considered at all.
@@ -133,6 +134,16 @@ pub fn Ledger.record_refund(edit self, id: LineId, cents: Cents) fails RefundErr
   edit account = @accounts.get(id) else fail :unknown_line
   if cents > account.unrefunded_cents() { fail :more_than_paid }
   account.add_refund(cents)
+}
+
+// Records a return that was made outside this ledger, with what was really paid for it. Any more
+// than was due counts as a refund on the kept packs, and a shortfall is never paid later.
+pub fn Ledger.record_return(edit self, id: LineId, packs: Quantity, cents: Cents)
+    fails RefundError {
+  account = @accounts.get(id) else fail :unknown_line
+  if packs > account.kept.packs { fail :too_many_packs }
+  if cents > account.unrefunded_cents() { fail :more_than_paid }
+  @add_return(id, packs, cents)
 }
 
 // The purchase that a claim on the line is judged as. It counts only kept packs, on this line and

@@ -1,7 +1,7 @@
 // Returns, and the claims that come before and after them.
 import ./accounts { LineId, Return }
 import ./history { History }
-import ./ledger { Decision, Ledger, Refusal, Together }
+import ./ledger { Decision, Ledger, RefundError, Refusal, Together }
 import ./offers { Offer }
 import ./orders { Cost, Line, Order }
 import ./policy { Policy }
@@ -158,4 +158,53 @@ test "a return's preview shows what settling it would do" {
   _ = shop.ask()
   preview = shop.ledger.preview_return(line_id("1"), 3, day(5))
   expect shop.send_back(3) == preview
+}
+
+test "what an earlier return paid beyond its due counts against later claims" {
+  var shop = Shop.new([offer_at(700)])
+  shop.ledger.record_refund(line_id("1"), 800)
+  shop.ledger.record_return(line_id("1"), 1, 1000)
+  expect figures(shop.ask()) == (100, 800, 3000)
+}
+
+test "a restocking fee is never paid later" {
+  var shop = Shop.new()
+  shop.ledger.record_return(line_id("1"), 1, 900)
+  expect shop.ask().refund_cents == 600
+  expect shop.ask().refund_cents == 0
+  expect shop.send_back(3).refund_cents == 2400
+}
+
+test "the store may make up a shortfall, but no more" {
+  var shop = Shop.new()
+  shop.ledger.record_return(line_id("1"), 4, 3900)
+  expect shop.ledger.record_refund(line_id("1"), 101) fails :more_than_paid
+  shop.ledger.record_refund(line_id("1"), 100)
+  expect shop.ask() fails Refusal.all_returned
+}
+
+test "the refunds on the kept packs stop at what they cost" {
+  var shop = Shop.new()
+  shop.ledger.record_return(line_id("1"), 1, 0)
+  if each(true, false) {
+    shop.ledger.record_refund(line_id("1"), 3500)
+  } else {
+    shop.ledger.record_return(line_id("1"), 1, 3500)
+  }
+
+  decision = shop.ask()
+  expect decision.already_refunded_cents == decision.paid_cents
+  expect shop.send_back(2).refund_cents == 0
+}
+
+test "an earlier return that can't have happened is refused" {
+  var shop = Shop.new()
+  expect shop.ledger.record_return(line_id("2"), 1, 0) fails RefundError.unknown_line
+  expect shop.ledger.record_return(line_id("1"), 5, 0) fails RefundError.too_many_packs
+  expect shop.ledger.record_return(
+    line_id("1"),
+    1,
+    each(4001, Int.max_value()),
+  ) fails :more_than_paid
+  expect figures(shop.ask()) == (800, 0, 4000)
 }
