@@ -1,6 +1,8 @@
 // The command's input and output: a JSON document that's run through a new ledger.
 import json { Json }
-import price_drop { Cents, Decision, History, Ledger, LineId, Offer, Order, Policy, Refusal }
+import price_drop {
+  Cents, Decision, History, Ledger, LineId, Offer, Order, Policy, Quantity, Refusal, Return,
+}
 
 data Batch is Json {
   policy: Policy,
@@ -10,8 +12,11 @@ data Batch is Json {
   claims: List<Claim>,
 }
 
-data Refund { order: Text, line: Text, cents: Cents }
-data Claim { order: Text, line: Text, at: Moment }
+// With `packs`, it's an earlier return.
+data Refund { order: Text, line: Text, cents: Cents, packs: Quantity? = none }
+
+// With `return_packs`, it's a return.
+data Claim { order: Text, line: Text, at: Moment, return_packs: Quantity? = none }
 
 data Answer is Json {
   order: Text,
@@ -19,6 +24,7 @@ data Answer is Json {
   at: Moment,
   refused: Refusal? = none,
   decision: Decision? = none,
+  returned: Return? = none,
 }
 
 pub data BadInput { message: Text }
@@ -43,7 +49,7 @@ fn Batch.opening_ledger(self) -> Ledger {
   }
 
   for refund in @refunds {
-    ledger.record_refund(LineId { order: refund.order, line: refund.line }, refund.cents) catch e {
+    record(edit ledger, refund) catch e {
       fail BadInput { message: "refund on order {refund.order}, line {refund.line}: {e.message}" }
     }
   }
@@ -51,11 +57,25 @@ fn Batch.opening_ledger(self) -> Ledger {
   ledger
 }
 
-fn answer(edit ledger: Ledger, request: Claim, policy: Policy, history: History) -> Answer {
-  Claim { order, line, at } = request
-  decision = ledger.settle(LineId { order, line }, at, policy, history) catch refused {
-    return Answer { order, line, at, refused }
+fn record(edit ledger: Ledger, refund: Refund) {
+  id = LineId { order: refund.order, line: refund.line }
+  if refund.packs is some(packs) {
+    ledger.record_return(id, packs, refund.cents)
+  } else {
+    ledger.record_refund(id, refund.cents)
   }
+}
 
-  Answer { order, line, at, decision }
+fn answer(edit ledger: Ledger, request: Claim, policy: Policy, history: History) -> Answer {
+  Claim { order, line, at, return_packs } = request
+  id = LineId { order, line }
+  {
+    if return_packs is some(packs) {
+      Answer { order, line, at, returned: ledger.settle_return(id, packs, at) }
+    } else {
+      Answer { order, line, at, decision: ledger.settle(id, at, policy, history) }
+    }
+  } catch refused {
+    Answer { order, line, at, refused }
+  }
 }

@@ -84,6 +84,72 @@ test "a decision on alike lines says what they have together" with scenarios {
   with_tool(() => { expect run_with(mugs, more_pods).stdout.contains(expected) })
 }
 
+// Four boxes of tea at $10, which cost $8 from day 1. Each refund and claim is given by its fields
+// other than the order, the line and the time.
+fn run_on_tea(refunds: [Str], claims: [Str]) -> CommandResult {
+  tea = `{"order":"A","line":"1"`
+  at = `,"at":"2027-01-06T00:00:00Z"`
+  input = `{"policy":{"window_days":14},`
+    + `"orders":[{"id":"A","buyer":{"region":"north"},"placed_at":"2027-01-01T00:00:00Z","lines":`
+    + `[{"id":"1","product":"tea","category":"food","pack_size":1,"packs":4,"price_cents":1000}]}],`
+    + `"offers":[{"id":"sale","product":"tea","seller":"us","pack_size":1,"price_cents":800,`
+    + `"delivery":"free","starts_at":"2027-01-02T00:00:00Z",`
+    + `"stock":[{"at":"2027-01-01T00:00:00Z","packs":9}]}],"refunds":[`
+    + refunds.map(fields => "{tea}{fields}\}").join(",")
+    + `],"claims":[`
+    + claims.map(fields => "{tea}{at}{fields}\}").join(",")
+    + `]}`
+  run_command("", input: input)
+}
+
+test "returns and claims are answered in the order listed" with scenarios {
+  with_tool(() => {
+    three = `,"return_packs":3`
+    output = run_on_tea([], [`,"return_packs":1`, "", `,"return_packs":4`, three, ""]).stdout
+    start = `{"order":"A","line":"1","at":"2027-01-06T00:00:00.000Z",`
+    expect output.lines().map(answer => answer.trim_prefix(start)) == [
+      `"returned":{"refund_cents":1000,"value_cents":1000,"kept_packs":3}}`,
+      `"decision":{"refund_cents":600,"already_refunded_cents":0,"paid_cents":3000,`
+        + `"cost":{"shelf_cents":3000,"coupon_cents":0,"delivery_cents":0},"kept_packs":3,`
+        + `"best":{"offer":"sale","seller":"us","available_at":"2027-01-02T00:00:00.000Z",`
+        + `"packs":3,"pack_size":1,"goods_cents":2400,"delivery_cents":0,"total_cents":2400},`
+        + `"rejected":[]}}`,
+      `"refused":"too_many_packs"}`,
+      `"returned":{"refund_cents":2400,"value_cents":3000,"kept_packs":0}}`,
+      `"refused":"all_returned"}`,
+    ]
+  })
+}
+
+test "earlier refunds and returns are applied in the order listed" with scenarios {
+  (money, box) = (`,"cents":400`, `,"cents":900,"packs":1`)
+  with_tool(() => {
+    expect run_on_tea([money, box], [""]).stdout.contains(`"already_refunded_cents":300,`)
+    expect run_on_tea([box, money], [""]).stdout.contains(`"already_refunded_cents":400,`)
+    expect run_on_tea([`,"cents":3900,"packs":4`, `,"cents":100`], [""]).stdout
+      .contains(`"refused":"all_returned"`)
+  })
+}
+
+test "a return that makes no sense is bad input" with scenarios {
+  with_tool(() => {
+    on_tea = "refund on order A, line 1:"
+    (outcome, message) = each(
+      (run_on_tea([], ["", `,"return_packs":0`]), `"claims[1].return_packs": must be at least 1`),
+      (run_on_tea([`,"cents":0,"packs":0`], [""]), `"refunds[0].packs": must be at least 1`),
+      (
+        run_on_tea([`,"cents":0,"packs":5`], [""]),
+        "{on_tea} it returns more packs than are still kept",
+      ),
+      (
+        run_on_tea([`,"cents":3900,"packs":4`, `,"cents":101`], [""]),
+        "{on_tea} the line's refunds would exceed what was paid for it",
+      ),
+    )
+    expect outcome == CommandResult { exit_code: 1, stderr: "price-drop: {message}\n" }
+  })
+}
+
 test "bad input is named, and nothing is decided" with scenarios {
   (original, replacement, message) = each(
     (
