@@ -1,10 +1,10 @@
 // Compares the ledger with a slow model of the spec, in small worlds where everything happens at
 // midnight. The model tries each day and counts out packs and odd cents one at a time.
-import ./accounts { LineId }
+import ./accounts { LineId, Return }
 import ./comparison { Comparison }
 import ./eligibility { Reason }
 import ./history { History }
-import ./ledger { Decision, Ledger, Refusal, Together }
+import ./ledger { Decision, Ledger, RefundError, Refusal, Together }
 import ./offers { Charge, Delivery, Offer }
 import ./orders { Buyer, Cost, Line, Order }
 import ./policy { Policy }
@@ -132,27 +132,55 @@ fn model_cost(order: Order, at: Int) -> Cost {
   }
 }
 
-// One line of an order, as the model sees it. `lines`, `units` and `cost` cover its alike lines
-// too.
-data Model {
-  line: Line,
-  own_cost: Cost,
-  lines: Int,
-  units: Int,
-  cost: Cost,
-  order_units: Int,
-  refunded_cents: Int = 0,
+// One line's packs and money. `kept_refunds` are those on the kept packs.
+data Tab { packs: Int, original: Cost, kept: Int, kept_refunds: Int = 0, all_refunds: Int = 0 }
+
+fn Tab.new(order: Order, at: Int) -> Tab {
+  packs = order.lines[at].packs
+  Tab { packs, original: model_cost(order, at), kept: packs }
 }
 
-fn Model.new(order: Order, at: Int) -> Model {
+fn Tab.cost(self) -> Cost {
+  Cost {
+    shelf_cents: @original.shelf_cents * @kept / @packs,
+    coupon_cents: @original.coupon_cents * @kept / @packs,
+    delivery_cents: @original.delivery_cents * @kept / @packs,
+  }
+}
+
+fn Tab.would_overpay(self, cents: Int) -> Bool { @all_refunds + cents > model_paid(@original) }
+
+// Pays that much, of which `due` was for a return.
+fn Tab.pay(edit self, cents: Int, due: Int = 0) {
+  @all_refunds += cents
+  if cents > due {
+    @kept_refunds = min(@kept_refunds + cents - due, model_paid(@cost()))
+  }
+}
+
+fn Tab.remove(edit self, packs: Int) -> Return {
+  paid = model_paid(@cost())
+  @kept -= packs
+  value = paid - model_paid(@cost())
+  due = if paid == 0 { 0 } else { value * (paid - @kept_refunds) / paid }
+  @kept_refunds -= value - due
+  Return { refund_cents: due, value_cents: value, kept_packs: @kept }
+}
+
+// One line of an order, as a claim sees it. `lines`, `units` and `cost` cover the kept packs of its
+// alike lines too, and are added up afresh for each claim.
+data Model { line: Line, tab: Tab, lines: Int, units: Int, cost: Cost, order_units: Int }
+
+fn Model.new(order: Order, tabs: [Tab], at: Int) -> Model {
   line = order.lines[at]
   var units = 0, order_units = 0, costs = List<Cost>()
   for other_at, other in order.lines {
-    if other.product != line.product { continue }
-    order_units += other.packs * other.pack_size
+    tab = tabs[other_at]
+    if other.product != line.product or tab.kept == 0 { continue }
+    order_units += tab.kept * other.pack_size
     if other.category != line.category or other.pack_size != line.pack_size { continue }
-    units += other.packs * other.pack_size
-    costs.push(model_cost(order, other_at))
+    units += tab.kept * other.pack_size
+    costs.push(tab.cost())
   }
 
   cost = Cost {
@@ -161,7 +189,7 @@ fn Model.new(order: Order, at: Int) -> Model {
     delivery_cents: costs.sum(each => each.delivery_cents),
   }
 
-  Model { line, own_cost: model_cost(order, at), lines: costs.size, units, cost, order_units }
+  Model { line, tab: tabs[at], lines: costs.size, units, cost, order_units }
 }
 
 fn model_paid(cost: Cost) -> Int { cost.shelf_cents - cost.coupon_cents + cost.delivery_cents }
@@ -176,6 +204,7 @@ fn Model.refusal(self, claim_day: Int) -> Refusal? {
   if @line.category == "gift cards" { return :excluded_goods }
   if claim_day < 0 { return :before_purchase }
   if claim_day >= @window() + grace_days { return :too_late }
+  if @tab.kept == 0 { return :all_returned }
   none
 }
 
@@ -278,13 +307,14 @@ fn Model.decision(self, all_offers: [Offer], claim_day: Int) -> Decision {
     .filter(offer => @looks_cheaper(offer) and offer.id != best?.offer)
     .map(offer => @rejection(offer, claim_day))
   drop = @paid() - (best?.total_cents else @paid())
-  share = if drop == 0 { 0 } else { drop * model_paid(@own_cost) / @paid() }
+  share = if drop == 0 { 0 } else { drop * model_paid(@tab.cost()) / @paid() }
   together = Together { lines: @lines, paid_cents: @paid(), share_cents: share }
   Decision {
-    refund_cents: max(share - @refunded_cents, 0),
-    already_refunded_cents: @refunded_cents,
-    paid_cents: model_paid(@own_cost),
-    cost: @own_cost,
+    refund_cents: max(share - @tab.kept_refunds, 0),
+    already_refunded_cents: @tab.kept_refunds,
+    paid_cents: model_paid(@tab.cost()),
+    cost: @tab.cost(),
+    kept_packs: if @tab.kept == @tab.packs { none } else { @tab.kept },
     together: if @lines >= 2 { together } else { none },
     best,
     rejected,
@@ -293,7 +323,12 @@ fn Model.decision(self, all_offers: [Offer], claim_day: Int) -> Decision {
 
 // A step names its line by a number, which wraps around the order's lines.
 type LineNumber = Int where 0 <= it <= 3
-type Step = settle(LineNumber, on: DayNumber) | refund(LineNumber, cents: Small)
+
+type Step =
+  | settle(LineNumber, on: DayNumber)
+  | refund(LineNumber, cents: Small)
+  | send_back(LineNumber, packs: Few, on: DayNumber)
+  | earlier_return(LineNumber, packs: Few, cents: u8)
 
 fn check_against_model(basket: Basket, drafts: [Draft], steps: [Step]) {
   order = basket.order()
@@ -307,22 +342,24 @@ fn check_against_model(basket: Basket, drafts: [Draft], steps: [Step]) {
     excluded_categories: ["gift cards"],
   }
 
-  var ledger = Ledger.new(), models = List.filled_by(order.lines.size, at => Model.new(order, at))
+  var ledger = Ledger.new(), tabs = List.filled_by(order.lines.size, at => Tab.new(order, at))
   ledger.add_order(order)
 
   for step in steps {
     at = match step {
-      :settle(number, _) | :refund(number, _) => number % models.size
+      :settle(number, _) | :refund(number, _) => number % tabs.size
+      :send_back(number, _, _) | :earlier_return(number, _, _) => number % tabs.size
     }
 
     id = LineId { order: order.id, line: order.lines[at].id }
-    edit model = models[at]
+    model = Model.new(order, tabs, at)
+    edit tab = tabs[at]
     match step {
-      :refund(_, cents) => if model.refunded_cents + cents > model_paid(model.own_cost) {
+      :refund(_, cents) => if tab.would_overpay(cents) {
         expect ledger.record_refund(id, cents) fails :more_than_paid
       } else {
         ledger.record_refund(id, cents)
-        model.refunded_cents += cents
+        tab.pay(cents)
       }
       :settle(_, claim_day) => {
         decision = ledger.settle(id, day(claim_day), policy, history) catch refusal {
@@ -332,18 +369,67 @@ fn check_against_model(basket: Basket, drafts: [Draft], steps: [Step]) {
 
         expect model.refusal(claim_day) is none
         expect decision == model.decision(offers, claim_day)
-        model.refunded_cents += decision.refund_cents
+        tab.pay(decision.refund_cents)
+      }
+      :send_back(_, packs, on) => if on < 0 {
+        expect ledger.settle_return(id, packs, day(on)) fails Refusal.before_purchase
+      } else if packs > tab.kept {
+        expect ledger.settle_return(id, packs, day(on)) fails Refusal.too_many_packs
+      } else {
+        due = tab.remove(packs)
+        expect ledger.settle_return(id, packs, day(on)) == due
+        tab.pay(due.refund_cents, due.refund_cents)
+      }
+      :earlier_return(_, packs, cents) => if packs > tab.kept {
+        expect ledger.record_return(id, packs, cents) fails RefundError.too_many_packs
+      } else if tab.would_overpay(cents) {
+        expect ledger.record_return(id, packs, cents) fails :more_than_paid
+      } else {
+        ledger.record_return(id, packs, cents)
+        due = tab.remove(packs)
+        tab.pay(cents, due.refund_cents)
       }
     }
+
+    expect ledger.accounts[id].refunded_cents == tab.all_refunds
   }
 }
 
-test "any run of claims and refunds is answered as the model says" (
+test "any run of claims, returns and refunds is answered as the model says" (
   basket: Basket,
   drafts: List<Draft>,
   steps: List<Step>,
 ) {
   check_against_model(basket, drafts, steps)
+}
+
+// Generated orders seldom have alike lines with a return between their claims. Here two lines are
+// alike, a third differs in its pack size or its category, and every line claims after each step.
+test "claims on related lines follow each return as the model says" (
+  packs: [Few; 3],
+  is_fresh: Bool,
+  coupon_cents: Small,
+  delivery_cents: Small,
+  drafts: List<Draft>,
+  steps: List<Step>,
+) {
+  third = Item { pack_size: 2, packs: packs[2] }
+  basket = Basket {
+    first: Item { pack_size: 2, packs: packs[0] },
+    others: [
+      Item { pack_size: 2, packs: packs[1], variations: [:priced(33), :coupon(7)] },
+      if is_fresh {
+        Item { ..third, variations: [:fresh] }
+      } else {
+        Item { ..third, pack_size: 3 }
+      },
+    ],
+    coupon_cents,
+    delivery_cents,
+  }
+
+  claims = List.filled_by(3, at => Step.settle(at, 4))
+  check_against_model(basket, drafts, steps.flat_map(step => [step] + claims))
 }
 
 // Generated worlds seldom land exactly on a threshold, so this walks across each one. It claims for
