@@ -1,4 +1,6 @@
 // One line's account: what was bought, what's still kept, and the money that has been given back.
+part proofs/accounts
+
 import ./amounts { Cents, Count, Quantity }
 import ./orders { Cost, Line, Purchase }
 
@@ -40,6 +42,61 @@ pub spec fn is_part_of(part: Cost, whole: Cost, packs: Int, all_packs: Int) -> B
     and part.delivery_cents == whole.delivery_cents * packs / all_packs
 }
 
+// What that many of the line's packs cost.
+pub spec fn Account.paid_for(self, packs: Int) -> Int {
+  @purchase.cost.shelf_cents * packs / @bought_packs
+    - @purchase.cost.coupon_cents * packs / @bought_packs
+    + @purchase.cost.delivery_cents * packs / @bought_packs
+}
+
+pub spec fn Account.value_of(self, packs: Int) -> Int {
+  @paid_for(@kept.packs) - @paid_for(@kept.packs - packs)
+}
+
+pub spec fn Account.due_for(self, packs: Int) -> Int {
+  paid = @paid_for(@kept.packs)
+  if paid == 0 { 0 } else { @value_of(packs) * (paid - @kept.refunded_cents) / paid }
+}
+
+pub spec fn Return.is_for(self, account: Account, packs: Int) -> Bool {
+  @refund_cents == account.due_for(packs)
+    and @value_cents == account.value_of(packs)
+    and @kept_packs == account.kept.packs - packs
+}
+
+// What the buyer would still be out of pocket if all the kept packs came back.
+pub spec fn Account.shortfall_cents(self) -> Int {
+  @purchase.cost.paid_cents() - @refunded_cents - @kept.unrefunded_cents()
+}
+
+pub spec fn Account.is_same_line(self, was: Account) -> Bool {
+  identical(@purchase, was.purchase)
+    and @pack_size == was.pack_size
+    and @bought_packs == was.bought_packs
+    and @price_cents == was.price_cents
+}
+
+// Whether this is the account after a refund of just money.
+pub spec fn Account.follows_refund(self, was: Account, cents: Int) -> Bool {
+  @is_same_line(was)
+    and @refunded_cents == was.refunded_cents + cents
+    and @kept.packs == was.kept.packs
+    and @kept.cost == was.kept.cost
+    and @kept.refunded_cents == min(was.kept.refunded_cents + cents, @kept.cost.paid_cents())
+}
+
+// Whether this is the account after a return for which `cents` were paid.
+pub spec fn Account.follows_return(self, was: Account, packs: Int, cents: Int) -> Bool {
+  refunded_before = was.value_of(packs) - was.due_for(packs)
+  excess = max(cents - was.due_for(packs), 0)
+  @is_same_line(was)
+    and @refunded_cents == was.refunded_cents + cents
+    and @kept.packs == was.kept.packs - packs
+    and @kept.cost.paid_cents() == was.kept.cost.paid_cents() - was.value_of(packs)
+    and @kept.refunded_cents
+      == min(was.kept.refunded_cents - refunded_before + excess, @kept.cost.paid_cents())
+}
+
 internal fn Account.new(take purchase: Purchase, line: Line) -> Account {
   proved require purchase.units == line.packs * line.pack_size,
     purchase.cost.shelf_cents == line.packs * line.price_cents
@@ -62,6 +119,7 @@ internal fn Account.unrefunded_cents(self) -> Int {
 
 internal fn Account.add_refund(edit self, cents: Cents) {
   proved require cents <= @unrefunded_cents()
+  claim @follows_refund(old self, cents)
 
   self = Account { ..self, refunded_cents: @refunded_cents + cents, kept: @kept.with_refund(cents) }
 }
@@ -69,6 +127,16 @@ internal fn Account.add_refund(edit self, cents: Cents) {
 // Works out a return of that many packs, and changes nothing.
 internal fn Account.return_of(self, packs: Quantity) -> Return {
   proved require packs <= @kept.packs
+  claim never panics
+  claim result.is_for(self, packs)
+
+  // A return never pays more than its packs cost, or any cent that has been refunded before.
+  claim result.refund_cents <= min(result.value_cents, @kept.unrefunded_cents())
+  claim 0
+    <= @kept.refunded_cents - (result.value_cents - result.refund_cents)
+    <= @kept.cost.paid_cents() - result.value_cents
+
+  proof fewer_packs_cost_less(self, @kept.packs - packs)
 
   paid_cents = @kept.cost.paid_cents()
   kept_packs = @kept.packs - packs
@@ -85,7 +153,13 @@ internal fn Account.return_of(self, packs: Quantity) -> Return {
 // Records a return for which `cents` were really paid, which may be more or less than was due.
 internal fn Account.add_return(edit self, packs: Quantity, cents: Cents) {
   proved require packs <= @kept.packs, cents <= @unrefunded_cents()
+  claim never panics
+  claim @follows_return(old self, packs, cents)
+  claim @kept.cost.shelf_cents <= old @kept.cost.shelf_cents
+    and @kept.cost.coupon_cents <= old @kept.cost.coupon_cents
+    and @kept.cost.delivery_cents <= old @kept.cost.delivery_cents
 
+  proof fewer_packs_cost_less(self, @kept.packs - packs)
   due = @return_of(packs)
   kept = Kept {
     packs: due.kept_packs,
@@ -104,8 +178,10 @@ internal fn Account.add_return(edit self, packs: Quantity, cents: Cents) {
 // This starts from the line's original cost each time, so that rounding doesn't build up.
 fn Account.cost_of(self, packs: Count) -> Cost {
   proved require packs <= @bought_packs
+  claim never panics
   claim is_part_of(result, @purchase.cost, packs, @bought_packs)
 
+  proof part_is_a_cost(self, packs)
   Cost {
     shelf_cents: packs * @price_cents,
     coupon_cents: part_of(@purchase.cost.coupon_cents, packs, @bought_packs),
