@@ -111,6 +111,13 @@ internal fn Account.new(take purchase: Purchase, line: Line) -> Account {
   }
 }
 
+internal fn Account.kept_units(self) -> Count {
+  claim never panics
+  claim result == @kept.packs * @pack_size and @kept.packs <= result <= @purchase.units
+
+  @kept.packs * @pack_size
+}
+
 internal fn Account.unrefunded_cents(self) -> Int {
   claim @refunded_cents + result == @purchase.cost.paid_cents()
 

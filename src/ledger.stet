@@ -1,13 +1,19 @@
 // The library's entry point. A ledger holds orders, and settles their claims and returns.
+part proofs/ledger
+
 import ./accounts { Account, LineId, Return }
 import ./amounts { Cents, Quantity }
 import ./comparison { Comparison, best_comparison, is_best }
 import ./eligibility { Inquiry }
 import ./history { History }
+import ./joint { CostedLine, alike_to, are_alike, with_costs }
 import ./orders { Cost, Line, Order, OrderError, Purchase, are_joined }
 import ./policy { Policy }
 import ./rejections { Rejection, explain, explains_all, explains_truly }
-import ./returned { Returned }
+import ./returned {
+  JointId, Returned, Total, amount, bought_sum, is_kept_purchase, kept_sum, nothing_returned,
+  replaces, still_agrees, there_is_room, total_in,
+}
 
 pub type Ledger {
   order_ids: Set<Text>,
@@ -15,14 +21,16 @@ pub type Ledger {
   returned: Returned,
 }
   claim every id, _ in @accounts { @order_ids.has(id.order) }
-  // Nothing makes the ledger forget a refund, or change what was paid.
+  claim @returned.agrees_with(@accounts)
+  // Nothing makes the ledger forget a refund or a return, or change what was paid.
   claim every pub method { remembers(old @accounts, @accounts) }
 
 pub spec fn remembers(earlier: Map<LineId, Account>, later: Map<LineId, Account>) -> Bool {
   every id: LineId {
     if earlier.get(id) is some(was) {
       later.get(id) is some(now)
-        and now.purchase == was.purchase
+        and now.is_same_line(was)
+        and now.kept.packs <= was.kept.packs
         and now.refunded_cents >= was.refunded_cents
     }
   }
@@ -99,8 +107,10 @@ pub fn Ledger.add_order(edit self, order: Order) fails OrderError {
 
   if @order_ids.has(order.id) { fail :repeated_order }
   if Set.of(order.lines.map(line => line.id)).size < order.lines.size { fail :repeated_line }
+  prove order.lines.all_distinct(line => line.id)
   purchases = order.purchases()
   spec to_file = purchases
+  spec parts = with_costs(order.lines, to_file.map(purchase => purchase.cost))
 
   @order_ids.add(order.id)
   for at, purchase in take purchases {
@@ -108,8 +118,14 @@ pub fn Ledger.add_order(edit self, order: Order) fails OrderError {
     invariant every i in 0..at {
       @accounts.get(LineId { order: order.id, line: order.lines[i].id }) is some(account)
         and account.purchase == to_file[i]
-        and account.refunded_cents == 0
+        and is_new(account, order.lines[i])
     }
+
+    invariant every i in at..order.lines.size {
+      not @accounts.has(LineId { order: order.id, line: order.lines[i].id })
+    }
+
+    invariant adds_parts(old @accounts, @accounts, order.id, parts[..at])
 
     invariant every id: LineId {
       id.order == order.id and order.lines.any(line => line.id == id.line)
@@ -117,10 +133,14 @@ pub fn Ledger.add_order(edit self, order: Order) fails OrderError {
     }
 
     id = LineId { order: order.id, line: order.lines[at].id }
+    spec before = @accounts
+    prove not @accounts.has(id)
     @accounts[id] = Account.new(purchase, order.lines[at])
+    proof one_more_part(old @accounts, before, @accounts, order.id, parts, at)
   }
 
   prove filed_purchases(@accounts, order) == to_file
+  proof filing_agrees(@returned, old @accounts, @accounts, order, to_file)
 }
 
 // Records money that was given back outside this ledger: for an earlier claim or goodwill. It
@@ -131,15 +151,23 @@ pub fn Ledger.record_refund(edit self, id: LineId, cents: Cents) fails RefundErr
   claim if succeeds { adds_refund(old @accounts, @accounts, id, cents) }
   claim if fails { identical(self, old self) }
 
-  edit account = @accounts.get(id) else fail :unknown_line
+  account = @accounts.get(id) else fail :unknown_line
   if cents > account.unrefunded_cents() { fail :more_than_paid }
-  account.add_refund(cents)
+  @add_refund(id, cents)
 }
 
 // Records a return that was made outside this ledger, with what was really paid for it. Any more
 // than was due counts as a refund on the kept packs, and a shortfall is never paid later.
 pub fn Ledger.record_return(edit self, id: LineId, packs: Quantity, cents: Cents)
     fails RefundError {
+  claim never panics
+  claim succeeds
+    == (old @accounts.get(id) is some(was)
+      and packs <= was.kept.packs
+      and cents <= was.unrefunded_cents())
+  claim if succeeds { adds_return(old @accounts, @accounts, id, packs, cents) }
+  claim if fails { identical(self, old self) }
+
   account = @accounts.get(id) else fail :unknown_line
   if packs > account.kept.packs { fail :too_many_packs }
   if cents > account.unrefunded_cents() { fail :more_than_paid }
@@ -149,8 +177,13 @@ pub fn Ledger.record_return(edit self, id: LineId, packs: Quantity, cents: Cents
 // The purchase that a claim on the line is judged as. It counts only kept packs, on this line and
 // on the order's others. It's none if the line is unknown, or has nothing kept.
 pub fn Ledger.kept_purchase(self, id: LineId) -> Purchase? {
+  claim never panics
+  claim (result is not none) == (@accounts.get(id) is some(account) and account.kept.packs > 0)
+  claim if result is some(purchase) { is_kept_purchase(purchase, @accounts, id) }
+
   account = try @accounts.get(id)
   if account.kept.packs == 0 { return none }
+  proof there_is_room(@returned, @accounts, id)
   @returned.kept_purchase(id, account)
 }
 
@@ -174,6 +207,9 @@ pub fn Ledger.preview(
   if policy.is_too_late_to_claim(account.purchase, claimed_at) { fail :too_late }
   if account.kept.packs == 0 { fail :all_returned }
 
+  proof there_is_room(@returned, @accounts, id)
+  proof if not @returned.has_product(id, account) { nothing_returned(@returned, @accounts, id) }
+
   // Most claims follow no return, and those needn't copy the purchase.
   purchase = if @returned.has_product(id, account) {
     @returned.kept_purchase(id, account)
@@ -181,6 +217,8 @@ pub fn Ledger.preview(
     account.purchase
   }
 
+  prove is_kept_purchase(purchase, @accounts, id)
+  prove @kept_purchase(id) == purchase
   inquiry = Inquiry { policy, purchase, claimed_at }
   offers = history.offers_for(purchase.product)
   best = best_comparison(inquiry, offers)
@@ -226,7 +264,7 @@ pub fn Ledger.settle(
   claim if fails { identical(self, old self) }
 
   decision = @preview(id, claimed_at, policy, history)
-  @accounts[id].add_refund(decision.refund_cents)
+  @add_refund(id, decision.refund_cents)
   decision
 }
 
@@ -234,6 +272,12 @@ pub fn Ledger.settle(
 // policy to ask.
 pub fn Ledger.preview_return(self, id: LineId, packs: Quantity, returned_at: Moment) -> Return
     fails Refusal {
+  spec refusal = @return_refusal(id, packs, returned_at)
+  claim never panics
+  claim succeeds == (refusal is none)
+  claim if fails given { given == refusal }
+  claim if succeeds { result.is_for(@accounts[id], packs) }
+
   account = @accounts.get(id) else fail :unknown_line
   if returned_at < account.purchase.bought_at { fail :before_purchase }
   if packs > account.kept.packs { fail :too_many_packs }
@@ -243,24 +287,57 @@ pub fn Ledger.preview_return(self, id: LineId, packs: Quantity, returned_at: Mom
 // Records a return and its refund, which the caller then owes to the buyer.
 pub fn Ledger.settle_return(edit self, id: LineId, packs: Quantity, returned_at: Moment) -> Return
     fails Refusal {
+  claim never panics
+
+  spec refusal = (old self).return_refusal(id, packs, returned_at)
+  claim succeeds == (refusal is none)
+  claim if fails given { given == refusal }
+  claim if succeeds { result.is_for((old @accounts)[id], packs) }
+  claim if succeeds {
+    adds_return(old @accounts, @accounts, id, packs, result.refund_cents)
+  }
+
+  claim if fails { identical(self, old self) }
+
   due = @preview_return(id, packs, returned_at)
   @add_return(id, packs, due.refund_cents)
   due
+}
+
+fn Ledger.add_refund(edit self, id: LineId, cents: Cents) {
+  proved require @accounts.get(id) is some(account) and cents <= account.unrefunded_cents()
+  claim adds_refund(old @accounts, @accounts, id, cents)
+
+  @accounts[id].add_refund(cents)
+  prove replaces(old @accounts, @accounts, id)
+  proof still_agrees(@returned, old @accounts, @returned, @accounts, id)
 }
 
 fn Ledger.add_return(edit self, id: LineId, packs: Quantity, cents: Cents) {
   proved require @accounts.get(id) is some(account)
     and packs <= account.kept.packs
     and cents <= account.unrefunded_cents()
+  claim adds_return(old @accounts, @accounts, id, packs, cents)
 
+  proof there_is_room(@returned, @accounts, id)
   was = @accounts[id]
   @accounts[id].add_return(packs, cents)
+  prove replaces(old @accounts, @accounts, id)
   @returned.add(id, was, @accounts[id])
+  proof still_agrees(old @returned, old @accounts, @returned, @accounts, id)
 }
 
 spec fn is_filed(accounts: Map<LineId, Account>, order: Order, line: Line) -> Bool {
   accounts.get(LineId { order: order.id, line: line.id }) is some(account)
     and account.purchase.is_for(order, line)
+    and is_new(account, line)
+}
+
+spec fn is_new(account: Account, line: Line) -> Bool {
+  account.pack_size == line.pack_size
+    and account.price_cents == line.price_cents
+    and account.bought_packs == line.packs
+    and account.kept.packs == line.packs
     and account.refunded_cents == 0
 }
 
@@ -282,6 +359,13 @@ spec fn Ledger.refusal(self, id: LineId, claimed_at: Moment, policy: Policy) -> 
   if claimed_at < purchase.bought_at { return :before_purchase }
   if policy.is_too_late_to_claim(purchase, claimed_at) { return :too_late }
   if account.kept.packs == 0 { return :all_returned }
+  none
+}
+
+spec fn Ledger.return_refusal(self, id: LineId, packs: Int, returned_at: Moment) -> Refusal? {
+  account = @accounts.get(id) else return :unknown_line
+  if returned_at < account.purchase.bought_at { return :before_purchase }
+  if packs > account.kept.packs { return :too_many_packs }
   none
 }
 
@@ -347,8 +431,24 @@ spec fn adds_refund(
   id: LineId,
   cents: Int,
 ) -> Bool {
-  earlier.get(id) is some(was)
-    and later.get(id) is some(now)
-    and now.refunded_cents == was.refunded_cents + cents
+  changes_only(earlier, later, id) and later[id].follows_refund(earlier[id], cents)
+}
+
+spec fn adds_return(
+  earlier: Map<LineId, Account>,
+  later: Map<LineId, Account>,
+  id: LineId,
+  packs: Int,
+  cents: Int,
+) -> Bool {
+  changes_only(earlier, later, id) and later[id].follows_return(earlier[id], packs, cents)
+}
+
+spec fn changes_only(
+  earlier: Map<LineId, Account>,
+  later: Map<LineId, Account>,
+  id: LineId,
+) -> Bool {
+  replaces(earlier, later, id)
     and every other: LineId { other == id or later.get(other) == earlier.get(other) }
 }

@@ -1,0 +1,141 @@
+// Lemmas that a new order's joint purchases are sums over its accounts.
+part of ledger
+
+spec fn joint_of(order: Order, line: Line) -> JointId {
+  JointId {
+    order: order.id,
+    product: line.product,
+    category: line.category,
+    pack_size: line.pack_size,
+  }
+}
+
+spec fn line_part(joint: JointId, total: Total, part: CostedLine) -> Int {
+  line = part.line
+  is_alike = line.category == joint.category and line.pack_size == joint.pack_size
+  if line.product == joint.product and (total is :order_units or is_alike) {
+    amount(total, line.packs * line.pack_size, part.cost)
+  } else {
+    0
+  }
+}
+
+spec fn parts_sum(joint: JointId, total: Total, order: Text, parts: [CostedLine]) -> Int {
+  if joint.order == order { parts.sum(part => line_part(joint, total, part)) } else { 0 }
+}
+
+// Whether every sum over the accounts has grown by just these lines of one order.
+spec fn adds_parts(
+  earlier: Map<LineId, Account>,
+  later: Map<LineId, Account>,
+  order: Text,
+  parts: [CostedLine],
+) -> Bool {
+  opaque
+  every joint: JointId {
+    every total: Total {
+      bought_sum(later, joint, total)
+          == bought_sum(earlier, joint, total) + parts_sum(joint, total, order, parts)
+        and kept_sum(later, joint, total)
+          == kept_sum(earlier, joint, total) + parts_sum(joint, total, order, parts)
+    }
+  }
+}
+
+proof fn one_more_part(
+  first: Map<LineId, Account>,
+  earlier: Map<LineId, Account>,
+  later: Map<LineId, Account>,
+  order: Text,
+  parts: [CostedLine],
+  at: Int,
+) {
+  require 0 <= at < parts.size, adds_parts(first, earlier, order, parts[..at])
+
+  spec line = parts[at].line
+  spec id = LineId { order, line: line.id }
+
+  require later.get(id) is some(account)
+    and identical(later.entry_list(), earlier.entry_list() + [MapEntry { key: id, value: account }])
+    and is_new(account, line)
+    and account.purchase.product == line.product
+    and account.purchase.category == line.category
+    and account.purchase.cost == parts[at].cost
+
+  claim adds_parts(first, later, order, parts[..at + 1])
+}
+
+proof fn totals_are_sums(order: Order, purchases: [Purchase], at: Int) {
+  require 0 <= at < order.lines.size, are_joined(purchases, order.lines)
+  require purchases[at].is_for(order, order.lines[at])
+
+  spec line = order.lines[at]
+  spec joint = joint_of(order, line)
+  spec parts = with_costs(order.lines, purchases.map(purchase => purchase.cost))
+  claim every total: Total {
+    total_in(purchases[at], total) == parts.sum(part => line_part(joint, total, part))
+  }
+
+  prove parts.map(part => part.line) == order.lines
+  prove purchases[at].joint.is_sum_of(alike_to(line, parts))
+  filter_sum(parts, part => are_alike(line, part.line), _ => 1)
+  filter_sum(
+    parts,
+    part => are_alike(line, part.line),
+    part => part.line.packs * part.line.pack_size,
+  )
+  filter_sum(parts, part => are_alike(line, part.line), part => part.cost.shelf_cents)
+  filter_sum(parts, part => are_alike(line, part.line), part => part.cost.coupon_cents)
+  filter_sum(parts, part => are_alike(line, part.line), part => part.cost.delivery_cents)
+  prove purchases[at].joint.lines == parts.sum(part => line_part(joint, :lines, part))
+  prove purchases[at].joint.units == parts.sum(part => line_part(joint, :units, part))
+  prove purchases[at].joint.cost.shelf_cents
+    == parts.sum(part => line_part(joint, :shelf_cents, part))
+  prove purchases[at].joint.cost.coupon_cents
+    == parts.sum(part => line_part(joint, :coupon_cents, part))
+  prove purchases[at].joint.cost.delivery_cents
+    == parts.sum(part => line_part(joint, :delivery_cents, part))
+  prove purchases[at].order_units == parts.sum(part => line_part(joint, :order_units, part))
+}
+
+proof fn unknown_order_has_nothing(accounts: Map<LineId, Account>, joint: JointId, total: Total) {
+  require every id, _ in accounts { id.order != joint.order }
+  claim bought_sum(accounts, joint, total) == 0
+}
+
+proof fn filing_agrees(
+  returned: Returned,
+  earlier: Map<LineId, Account>,
+  later: Map<LineId, Account>,
+  order: Order,
+  purchases: [Purchase],
+) {
+  require returned.agrees_with(earlier), every id, _ in earlier { id.order != order.id }
+  require are_joined(purchases, order.lines)
+  require every at, line in order.lines {
+    later.get(LineId { order: order.id, line: line.id }) is some(account)
+      and account.purchase == purchases[at]
+      and purchases[at].is_for(order, line)
+      and account.pack_size == line.pack_size
+  }
+
+  require every id: LineId {
+    id.order == order.id and order.lines.any(line => line.id == id.line)
+      or later.get(id) == earlier.get(id)
+  }
+
+  spec parts = with_costs(order.lines, purchases.map(purchase => purchase.cost))
+
+  require adds_parts(earlier, later, order.id, parts)
+
+  claim returned.agrees_with(later)
+
+  prove every at, line in order.lines {
+    every total: Total {
+      total_in(purchases[at], total) == bought_sum(later, joint_of(order, line), total)
+    }
+  } by {
+    totals_are_sums(order, purchases, at)
+    unknown_order_has_nothing(earlier, joint_of(order, line), total)
+  }
+}

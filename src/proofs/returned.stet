@@ -1,0 +1,173 @@
+// Lemmas that the running totals stay equal to sums over the accounts.
+part of returned
+
+// How much one return takes out of a total.
+pub spec fn taken(joint: JointId, total: Total, id: LineId, was: Account, now: Account) -> Int {
+  kept_part(joint, total, id, was) - kept_part(joint, total, id, now)
+}
+
+// What the other lines still add to one of this line's totals.
+spec fn Returned.rest(self, id: LineId, account: Account, total: Total) -> Int {
+  joint = joint_id(id, account)
+  total_in(account.purchase, total) - @total(joint, total) - kept_part(joint, total, id, account)
+}
+
+// Whether taking these totals from the line's leaves a purchase that makes sense.
+pub spec fn Returned.leaves_room(self, id: LineId, account: Account) -> Bool {
+  are_sensible(
+    @rest(id, account, :lines),
+    @rest(id, account, :units),
+    @rest(id, account, :shelf_cents),
+    @rest(id, account, :coupon_cents),
+    @rest(id, account, :delivery_cents),
+    @rest(id, account, :order_units),
+  )
+}
+
+spec fn are_sensible(
+  lines: Int,
+  units: Int,
+  shelf: Int,
+  coupon: Int,
+  delivery: Int,
+  order_units: Int,
+) -> Bool {
+  0 <= lines <= units <= order_units
+    and 0 <= coupon <= shelf
+    and 0 <= delivery
+    and (lines > 0 or units == 0 and shelf == 0 and delivery == 0)
+}
+
+spec fn sum_of(entries: [MapEntry<LineId, Account>], joint: JointId, total: Total) -> Int {
+  entries.sum(entry => kept_part(joint, total, entry.key, entry.value))
+}
+
+proof fn part_is_sensible(joint: JointId, id: LineId, account: Account) {
+  claim are_sensible(
+    kept_part(joint, :lines, id, account),
+    kept_part(joint, :units, id, account),
+    kept_part(joint, :shelf_cents, id, account),
+    kept_part(joint, :coupon_cents, id, account),
+    kept_part(joint, :delivery_cents, id, account),
+    kept_part(joint, :order_units, id, account),
+  )
+}
+
+proof fn sums_are_sensible(entries: [MapEntry<LineId, Account>], joint: JointId) {
+  decreases entries.size
+  claim are_sensible(
+    sum_of(entries, joint, :lines),
+    sum_of(entries, joint, :units),
+    sum_of(entries, joint, :shelf_cents),
+    sum_of(entries, joint, :coupon_cents),
+    sum_of(entries, joint, :delivery_cents),
+    sum_of(entries, joint, :order_units),
+  )
+
+  if entries.last() is some(last) {
+    earlier = entries[..entries.size - 1]
+    sums_are_sensible(earlier, joint)
+    part_is_sensible(joint, last.key, last.value)
+    prove every total: Total {
+      sum_of(entries, joint, total)
+        == sum_of(earlier, joint, total) + kept_part(joint, total, last.key, last.value)
+    }
+  }
+}
+
+pub proof fn there_is_room(returned: Returned, accounts: Map<LineId, Account>, id: LineId) {
+  require returned.agrees_with(accounts), accounts.has(id)
+  claim returned.leaves_room(id, accounts[id])
+  claim every total: Total {
+    total_in(accounts[id].purchase, total) - returned.total(joint_id(id, accounts[id]), total)
+      == kept_sum(accounts, joint_id(id, accounts[id]), total)
+  }
+
+  spec joint = joint_id(id, accounts[id])
+  spec others = map_without_key(accounts.entry_list(), id)
+  prove every total: Total {
+    returned.rest(id, accounts[id], total) == sum_of(others, joint, total)
+  } by {
+    map_sum_without(
+      accounts.entry_list(),
+      id,
+      entry => kept_part(joint, total, entry.key, entry.value),
+    )
+  }
+
+  sums_are_sensible(others, joint)
+}
+
+// Whether one line's account was replaced, and no other changed.
+pub spec fn replaces(
+  earlier: Map<LineId, Account>,
+  later: Map<LineId, Account>,
+  id: LineId,
+) -> Bool {
+  earlier.get(id) is some(was)
+    and later.get(id) is some(now)
+    and now.is_same_line(was)
+    and identical(later.entry_list(), map_with_entry(earlier.entry_list(), id, now))
+}
+
+pub proof fn sums_follow(earlier: Map<LineId, Account>, later: Map<LineId, Account>, id: LineId) {
+  require replaces(earlier, later, id)
+  claim every joint: JointId {
+    every total: Total {
+      bought_sum(later, joint, total) == bought_sum(earlier, joint, total)
+        and kept_sum(later, joint, total)
+          == kept_sum(earlier, joint, total) - taken(joint, total, id, earlier[id], later[id])
+    }
+  }
+}
+
+pub proof fn still_agrees(
+  was: Returned,
+  earlier: Map<LineId, Account>,
+  now: Returned,
+  later: Map<LineId, Account>,
+  id: LineId,
+) {
+  require was.agrees_with(earlier), replaces(earlier, later, id)
+  require every joint: JointId {
+    every total: Total {
+      now.total(joint, total)
+        == was.total(joint, total) + taken(joint, total, id, earlier[id], later[id])
+    }
+  }
+
+  claim now.agrees_with(later)
+
+  sums_follow(earlier, later, id)
+}
+
+pub proof fn nothing_returned(returned: Returned, accounts: Map<LineId, Account>, id: LineId) {
+  require returned.agrees_with(accounts), accounts.has(id)
+  require returned.total(joint_id(id, accounts[id]), :order_units) == 0
+  claim is_kept_purchase(accounts[id].purchase, accounts, id)
+
+  spec joint = joint_id(id, accounts[id])
+  spec entries = accounts.entry_list()
+  all_is_kept(entries, joint)
+  prove every total: Total {
+    kept_sum(accounts, joint, total) == bought_sum(accounts, joint, total)
+  } by {
+    sum_same(
+      entries,
+      entry => kept_part(joint, total, entry.key, entry.value),
+      entry => bought_part(joint, total, entry.key, entry.value),
+    )
+  }
+}
+
+proof fn all_is_kept(entries: [MapEntry<LineId, Account>], joint: JointId) {
+  spec bought = entries.sum(entry => bought_part(joint, :order_units, entry.key, entry.value))
+  claim sum_of(entries, joint, :order_units) <= bought
+  claim if sum_of(entries, joint, :order_units) == bought {
+    every entry in entries {
+      if counts_toward(joint, :order_units, entry.key, entry.value) {
+        entry.value.kept.packs == entry.value.bought_packs
+      }
+    }
+  }
+}
