@@ -11,8 +11,9 @@ import ./orders { Cost, Line, Order, OrderError, Purchase, are_joined }
 import ./policy { Policy }
 import ./rejections { Rejection, explain, explains_all, explains_truly }
 import ./returned {
-  JointId, Returned, Total, amount, bought_sum, is_kept_purchase, kept_sum, nothing_returned,
-  replaces, still_agrees, there_is_room, total_in,
+  JointId, all_kept_is_all_bought, is_all_kept, joint_id, product_id, Returned, Total, amount,
+  bought_sum, is_kept_purchase, kept_sum, nothing_returned, replaces, still_agrees, there_is_room,
+  total_in,
 }
 
 pub type Ledger {
@@ -94,6 +95,12 @@ pub fn Ledger.add_order(edit self, order: Order) fails OrderError {
   claim every id: LineId {
     id.order == order.id and order.lines.any(line => line.id == id.line)
       or @accounts.get(id) == (old @accounts).get(id)
+  }
+
+  claim if succeeds {
+    every id, account in @accounts {
+      if id.order == order.id { account.kept.packs == account.bought_packs }
+    }
   }
 
   claim if succeeds { are_joined(filed_purchases(@accounts, order), order.lines) }
@@ -180,10 +187,21 @@ pub fn Ledger.kept_purchase(self, id: LineId) -> Purchase? {
   claim never panics
   claim (result is not none) == (@accounts.get(id) is some(account) and account.kept.packs > 0)
   claim if result is some(purchase) { is_kept_purchase(purchase, @accounts, id) }
+  claim if result is some(purchase) {
+    every total: Total {
+      total_in(purchase, total) <= total_in(@accounts[id].purchase, total)
+    }
+  }
+
+  // Until some of the order's product comes back, a line is judged just as it was bought.
+  claim if @accounts.get(id) is some(account) and is_all_kept(@accounts, product_id(id, account)) {
+    result == account.purchase
+  }
 
   account = try @accounts.get(id)
   if account.kept.packs == 0 { return none }
   proof there_is_room(@returned, @accounts, id)
+  proof all_kept_is_all_bought(@accounts, joint_id(id, account))
   @returned.kept_purchase(id, account)
 }
 

@@ -2,15 +2,114 @@
 part proofs/shares
 
 import ./accounts { Account, LineId }
-import ./amounts { Cents }
+import ./amounts { Cents, Quantity }
 import ./comparison { Comparison, is_best }
 import ./eligibility { Inquiry, counts }
 import ./history { History }
-import ./joint { alike_shelf_cents, alike_to, alike_units, are_alike, with_costs }
-import ./ledger { Ledger, filed_purchases, remembers, share_due }
+import ./joint { alike_shelf_cents, alike_units }
+import ./ledger { Ledger, remembers, share_due }
 import ./offers { Offer }
-import ./orders { Line, Order, Purchase, are_joined }
+import ./orders { Line, Order, Purchase }
 import ./policy { Policy }
+import ./returned {
+  JointId, ProductId, counts_toward, is_all_kept, joint_id, kept_part, kept_sum, product_id,
+  total_in,
+}
+
+// Each of the calls that can change a ledger.
+pub type Event =
+  | add_order(Order)
+  | settle(Claim)
+  | settle_return(LineId, packs: Quantity, at: Moment)
+  | record_refund(LineId, cents: Cents)
+  | record_return(LineId, packs: Quantity, cents: Cents)
+
+// Anything may have changed since the last claim.
+pub data Claim { id: LineId, at: Moment, policy: Policy, history: History }
+
+fn Event.line(self) -> LineId? {
+  match self {
+    :add_order(_) => none
+    :settle(request) => request.id
+    :settle_return(id, _, _) | :record_refund(id, _) | :record_return(id, _, _) => id
+  }
+}
+
+fn Event.is_return_of(self, product: ProductId, ledger: Ledger) -> Bool {
+  match self {
+    :settle_return(id, _, _) | :record_return(id, _, _) =>
+      ledger.accounts.get(id) is some(account) and product_id(id, account) == product
+    else => false
+  }
+}
+
+// Makes the call, and returns the cents that it gave back.
+fn Event.apply(self, edit ledger: Ledger) -> Cents {
+  claim remembers(old ledger.accounts, ledger.accounts)
+  claim every id: LineId {
+    if old ledger.accounts.get(id) is some(was) {
+      if not @is_return_of(product_id(id, was), old ledger) {
+        is_judged_alike(old ledger, ledger, id)
+      }
+    }
+  }
+
+  claim every id: LineId {
+    if (old ledger.accounts).has(id) and @line() != id {
+      ledger.accounts.get(id) == (old ledger.accounts).get(id)
+    }
+  }
+
+  {
+    match self {
+      :add_order(order) => {
+        ledger.add_order(order)
+        0
+      }
+      :settle(request) =>
+        ledger.settle(request.id, request.at, request.policy, request.history).refund_cents
+      :settle_return(id, packs, at) => ledger.settle_return(id, packs, at).refund_cents
+      :record_refund(id, cents) => {
+        ledger.record_refund(id, cents)
+        cents
+      }
+      :record_return(id, packs, cents) => {
+        ledger.record_return(id, packs, cents)
+        cents
+      }
+    }
+  } catch _ {
+    0
+  }
+}
+
+// Whether a claim on the line is judged as the same purchase, with at least the same refunds.
+spec fn is_judged_alike(earlier: Ledger, later: Ledger, id: LineId) -> Bool {
+  earlier.accounts.get(id) is some(was)
+    and later.accounts.get(id) is some(now)
+    and now.is_same_line(was)
+    and now.kept.refunded_cents >= was.kept.refunded_cents
+    and later.kept_purchase(id) == earlier.kept_purchase(id)
+}
+
+// Applies all the events, apart from returns of the product on this line's order.
+fn apply_between_claims(events: [Event], id: LineId, edit ledger: Ledger) {
+  require ledger.accounts.has(id)
+  claim is_judged_alike(old ledger, ledger, id)
+  claim if every event in events { event.line() != id } {
+    ledger.accounts.get(id) == (old ledger.accounts).get(id)
+  }
+
+  product = product_id(id, ledger.accounts[id])
+  for event in events {
+    invariant is_judged_alike(old ledger, ledger, id)
+    invariant if every other in events { other.line() != id } {
+      ledger.accounts.get(id) == (old ledger.accounts).get(id)
+    }
+
+    if not event.is_return_of(product, ledger) { _ = event.apply(edit ledger) }
+  }
+}
 
 // Asking twice is never paid twice.
 pub fn second_claim_pays_nothing(
@@ -19,10 +118,12 @@ pub fn second_claim_pays_nothing(
   claimed_at: Moment,
   policy: Policy,
   history: History,
+  between: [Event],
 ) -> Bool {
   claim if succeeds { result }
 
   _ = ledger.settle(id, claimed_at, policy, history)
+  apply_between_claims(between, id, edit ledger)
   ledger.settle(id, claimed_at, policy, history).refund_cents == 0
 }
 
@@ -34,13 +135,15 @@ pub fn claiming_early_changes_no_total(
   late: Moment,
   policy: Policy,
   history: History,
+  between: [Event],
 ) -> Bool {
-  require early <= late
+  require early <= late, between.all(event => event.line() != id)
   claim if succeeds { result }
 
-  spec purchase = ledger.accounts.get(id)?.purchase
+  spec purchase = ledger.kept_purchase(id)
   by_waiting = ledger.preview(id, late, policy, history)
   first = ledger.settle(id, early, policy, history)
+  apply_between_claims(between, id, edit ledger)
   second = ledger.settle(id, late, policy, history)
   proof if purchase is some(bought) {
     offers = history.offers_for(bought.product)
@@ -69,70 +172,58 @@ proof fn best_never_rises(
   }
 }
 
-// One of a run of claims. Anything may have changed since the last, and the line may have been
-// given another refund.
-pub data Attempt {
-  line_index: Size,
-  other_refund_cents: Cents,
-  claimed_at: Moment,
-  policy: Policy,
-  history: History,
-}
-
 // However often and in whatever order alike lines are claimed, those claims never pay more in all
-// than the largest joint drop that any of them found.
-pub fn alike_lines_share_one_drop(
-  take ledger: Ledger,
-  order: Order,
-  line_index: Size,
-  attempts: [Attempt],
-) -> Bool {
-  require line_index < order.lines.size
-  proved require every attempt in attempts {
-    attempt.line_index < order.lines.size
-      and are_alike(order.lines[line_index], order.lines[attempt.line_index])
-  }
+// than the largest joint drop that any of them found. Anything may have happened before the first,
+// and anything but a return of their order's product may happen between them.
+pub fn alike_lines_share_one_drop(start: Ledger, joint: JointId, events: [Event]) -> Bool {
+  claim result
 
-  claim if succeeds { result }
-
-  ledger.add_order(order)
-  spec purchases = filed_purchases(ledger.accounts, order)
-  spec joint_paid = purchases[line_index].joint.cost.paid_cents()
-  spec weights = alike_paid(order.lines[line_index], order.lines, purchases)
+  spec entries = start.accounts.entry_list()
+  spec weights = entries.map(entry => kept_paid(joint, entry.key, entry.value))
   spec var received = weights.map(_ => 0)
-  proof alike_lines_agree(order.lines, purchases, line_index)
-  proof each_is_filed(ledger.accounts, order)
+  proof weights_agree(start, joint)
 
-  var total: i128 = 0, largest_drop = 0
-  for attempt in attempts {
-    invariant has_recorded(ledger.accounts, order, purchases, received)
+  product = ProductId { order: joint.order, product: joint.product }
+  var ledger = copy start, total: i128 = 0, largest_drop = 0
+  for event in events {
+    invariant has_recorded(start, ledger, joint, received)
     invariant largest_drop >= 0 and total == received.sum()
 
     // No line has had more than its part of the largest drop, and those parts add up to the whole.
-    invariant is_within_shares(received, weights, joint_paid, largest_drop)
+    invariant is_within_shares(received, weights, weights.sum(), largest_drop)
 
-    at = attempt.line_index
-    (refund, drop) = attempt.make(edit ledger, LineId { order: order.id, line: order.lines[at].id })
-    spec received = received.with_item_at(at, received[at] + refund)
-    largest_drop = max(largest_drop, drop)
-    total += refund
+    if event is :settle(request)
+        and start.accounts.get(request.id) is some(account)
+        and joint_id(request.id, account) == joint {
+      spec at = position_of(start.accounts, request.id)
+      (refund, drop) = request.make(edit ledger)
+      spec received = received.with_item_at(at, received[at] + refund)
+      largest_drop = max(largest_drop, drop)
+      total += refund
+    } else if not event.is_return_of(product, ledger) {
+      _ = event.apply(edit ledger)
+    }
   }
 
-  proof shares_add_up(received, weights, joint_paid, largest_drop)
+  proof shares_add_up(received, weights, weights.sum(), largest_drop)
   total <= largest_drop
 }
 
 // Returns what the claim paid, and the joint drop that its decision shows.
-fn Attempt.make(self, edit ledger: Ledger, id: LineId) -> (Cents, Cents) {
-  claim remembers(old ledger.accounts, ledger.accounts)
-  claim if old ledger.accounts.get(id) is some(was) {
-    ledger.accounts.get(id) is some(now)
-      and now.refunded_cents >= was.refunded_cents + result.0
-      and (result.0 == 0 or was.refunded_cents + result.0 <= share_due(was.purchase, result.1))
+fn Claim.make(self, edit ledger: Ledger) -> (Cents, Cents) {
+  claim every id: LineId {
+    if (old ledger.accounts).has(id) { is_judged_alike(old ledger, ledger, id) }
   }
 
-  ledger.record_refund(id, @other_refund_cents) catch _ {}
-  decision = ledger.settle(id, @claimed_at, @policy, @history) catch _ { return (0, 0) }
+  claim if old ledger.accounts.get(@id) is some(was) {
+    ledger.accounts.get(@id) is some(now)
+      and now.kept.refunded_cents == was.kept.refunded_cents + result.0
+      and (result.0 == 0
+        or (old ledger).kept_purchase(@id) is some(purchase)
+          and now.kept.refunded_cents <= share_due(purchase, result.1))
+  }
+
+  decision = ledger.settle(@id, @at, @policy, @history) catch _ { return (0, 0) }
   paid = decision.together?.paid_cents else decision.paid_cents
   (decision.refund_cents, paid - (decision.best?.total_cents else paid))
 }
@@ -150,10 +241,16 @@ pub fn best_could_have_been_bought(
     any offer in history.offers_for(accounts[id].purchase.product) { would_sell(offer, best) }
   }
 
+  spec kept = ledger.kept_purchase(id)
   shown = ledger.settle(id, claimed_at, policy, history).best
-  spec purchase = accounts[id].purchase
-  spec offers = history.offers_for(purchase.product)
-  proof best_would_sell(Inquiry { policy, purchase, claimed_at }, offers, shown)
+  proof if kept is some(purchase) {
+    best_would_sell(
+      Inquiry { policy, purchase, claimed_at },
+      history.offers_for(purchase.product),
+      shown,
+    )
+  }
+
   shown
 }
 
@@ -194,6 +291,8 @@ pub fn no_refund_without_a_drop(
   ledger.add_order(order)
   spec purchase = ledger.accounts[id].purchase
   prove purchase.is_for(order, line)
+  prove is_all_kept(ledger.accounts, product_id(id, ledger.accounts[id]))
+  prove ledger.kept_purchase(id) == purchase
   refund_cents = ledger.settle(id, claimed_at, policy, history).refund_cents
   spec inquiry = Inquiry { policy, purchase, claimed_at }
   spec same_product = history.offers_for(line.product)
@@ -210,13 +309,72 @@ pub fn no_refund_without_a_drop(
   refund_cents
 }
 
-// The offer is for the line's own product, and was advertised between the order and the claim.
-// Unless its price per unit is lower, the refund is no more than the order's delivery charge.
+// The same holds of the kept packs, whatever has happened since the order was added.
+pub fn no_refund_on_kept_packs_without_a_drop(
+  edit ledger: Ledger,
+  order: Order,
+  line_index: Size,
+  earlier: [Event],
+  claimed_at: Moment,
+  policy: Policy,
+  offers: [Offer],
+) -> Int {
+  require line_index < order.lines.size
+
+  spec claimed = LineId { order: order.id, line: order.lines[line_index].id }
+  claim if succeeds and result > 0 {
+    ledger.kept_purchase(claimed) is some(kept) and any offer in offers {
+      was_on_offer(offer, order, order.lines[line_index], claimed_at)
+        and (offer.has_lower_unit_price(kept.joint) or result <= order.delivery_cents)
+    }
+  }
+
+  line = order.lines[line_index]
+  id = LineId { order: order.id, line: line.id }
+  history = History.new(offers)
+  ledger.add_order(order)
+  spec bought = ledger.accounts[id].purchase
+  prove bought.is_for(order, line)
+  for event in earlier {
+    invariant ledger.accounts.get(id) is some(account) and account.purchase == bought
+
+    _ = event.apply(edit ledger)
+  }
+
+  spec kept_before = ledger.kept_purchase(id)
+  prove if kept_before is some(kept) {
+    total_in(kept, :delivery_cents) <= total_in(bought, :delivery_cents) <= order.delivery_cents
+  }
+
+  refund_cents = ledger.settle(id, claimed_at, policy, history).refund_cents
+  spec purchase = kept_before else bought
+  prove ledger.kept_purchase(id) == purchase
+  spec inquiry = Inquiry { policy, purchase, claimed_at }
+  spec same_product = history.offers_for(line.product)
+  prove every offer in same_product { offer.product == line.product and offers.has(offer) }
+  prove every offer in same_product {
+    if counts(inquiry, offer)
+        and refund_cents <= purchase.joint.cost.paid_cents() - offer.total_cents(purchase.joint) {
+      was_on_offer(offer, order, line, claimed_at)
+        and (offer.has_lower_unit_price(purchase.joint) or refund_cents <= order.delivery_cents)
+    }
+  }
+
+  refund_cents
+}
+
+// Unless the offer's price per unit is lower, the refund is no more than the order's delivery
+// charge.
 spec fn could_earn(offer: Offer, order: Order, line: Line, claimed_at: Moment, cents: Int) -> Bool {
+  was_on_offer(offer, order, line, claimed_at)
+    and (is_drop(offer, order, line) or cents <= order.delivery_cents)
+}
+
+// The offer is for the line's own product, and was advertised between the order and the claim.
+spec fn was_on_offer(offer: Offer, order: Order, line: Line, claimed_at: Moment) -> Bool {
   offer.product == line.product
     and offer.starts_at <= claimed_at
     and (offer.ends_at is not some(end) or order.placed_at < end)
-    and (is_drop(offer, order, line) or cents <= order.delivery_cents)
 }
 
 // Whether the offer's price per unit is below the average for the line and those alike to it.

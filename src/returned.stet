@@ -119,6 +119,14 @@ pub spec fn Returned.agrees_with(self, accounts: Map<LineId, Account>) -> Bool {
     }
 }
 
+pub spec fn is_all_kept(accounts: Map<LineId, Account>, product: ProductId) -> Bool {
+  every id, account in accounts {
+    if id.order == product.order and account.purchase.product == product.product {
+      account.kept.packs == account.bought_packs
+    }
+  }
+}
+
 // Whether a purchase is the line's own, with only the kept packs of each line.
 pub spec fn is_kept_purchase(
   purchase: Purchase,

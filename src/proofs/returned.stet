@@ -141,26 +141,31 @@ pub proof fn still_agrees(
   sums_follow(earlier, later, id)
 }
 
-pub proof fn nothing_returned(returned: Returned, accounts: Map<LineId, Account>, id: LineId) {
-  require returned.agrees_with(accounts), accounts.has(id)
-  require returned.total(joint_id(id, accounts[id]), :order_units) == 0
-  claim is_kept_purchase(accounts[id].purchase, accounts, id)
-
-  spec joint = joint_id(id, accounts[id])
-  spec entries = accounts.entry_list()
-  all_is_kept(entries, joint)
-  prove every total: Total {
-    kept_sum(accounts, joint, total) == bought_sum(accounts, joint, total)
+pub proof fn all_kept_is_all_bought(accounts: Map<LineId, Account>, joint: JointId) {
+  claim every total: Total {
+    if is_all_kept(accounts, ProductId { order: joint.order, product: joint.product }) {
+      kept_sum(accounts, joint, total) == bought_sum(accounts, joint, total)
+    }
   } by {
     sum_same(
-      entries,
+      accounts.entry_list(),
       entry => kept_part(joint, total, entry.key, entry.value),
       entry => bought_part(joint, total, entry.key, entry.value),
     )
   }
 }
 
-proof fn all_is_kept(entries: [MapEntry<LineId, Account>], joint: JointId) {
+pub proof fn nothing_returned(returned: Returned, accounts: Map<LineId, Account>, id: LineId) {
+  require returned.agrees_with(accounts), accounts.has(id)
+  require returned.total(joint_id(id, accounts[id]), :order_units) == 0
+  claim is_kept_purchase(accounts[id].purchase, accounts, id)
+
+  spec joint = joint_id(id, accounts[id])
+  same_units_are_all_kept(accounts.entry_list(), joint)
+  all_kept_is_all_bought(accounts, joint)
+}
+
+proof fn same_units_are_all_kept(entries: [MapEntry<LineId, Account>], joint: JointId) {
   spec bought = entries.sum(entry => bought_part(joint, :order_units, entry.key, entry.value))
   claim sum_of(entries, joint, :order_units) <= bought
   claim if sum_of(entries, joint, :order_units) == bought {

@@ -1,14 +1,21 @@
 // Lemmas that alike lines' shares add up to no more than the drop.
 part of proved
 
-// What was paid for each line that's alike to this one, and 0 for the others.
-spec fn alike_paid(line: Line, lines: [Line], purchases: [Purchase]) -> [Int] {
-  with_costs(lines, purchases.map(purchase => purchase.cost))
-    .map(part => if are_alike(line, part.line) {
-      part.cost.shelf_cents - part.cost.coupon_cents + part.cost.delivery_cents
-    } else {
-      0
-    })
+// What a line's kept packs cost, or 0 if it isn't in this joint purchase.
+spec fn kept_paid(joint: JointId, id: LineId, account: Account) -> Int {
+  kept_part(joint, :shelf_cents, id, account)
+    - kept_part(joint, :coupon_cents, id, account)
+    + kept_part(joint, :delivery_cents, id, account)
+}
+
+spec fn position_of(accounts: Map<LineId, Account>, id: LineId) -> Int {
+  claim if accounts.get(id) is some(account) {
+    0 <= result < accounts.size
+      and accounts.entry_list()[result].key == id
+      and accounts.entry_list()[result].value == account
+  }
+
+  accounts.entry_list().find_where(entry => entry.key == id) else 0
 }
 
 // Whether no line has received more than its exact part of the drop.
@@ -18,59 +25,33 @@ spec fn is_within_shares(received: [Int], weights: [Int], whole: Int, drop: Int)
   }
 }
 
-// Whether each line's account has its purchase, and refunds of at least what it has received.
-spec fn has_recorded(
-  accounts: Map<LineId, Account>,
-  order: Order,
-  purchases: [Purchase],
-  received: [Int],
-) -> Bool {
-  purchases.size == order.lines.size
-    and received.size == order.lines.size
-    and every at, line in order.lines {
-      accounts.get(LineId { order: order.id, line: line.id }) is some(account)
-        and account.purchase == purchases[at]
-        and 0 <= received[at] <= account.refunded_cents
+// Whether each alike line is judged as at the start, with refunds of at least what it has received.
+spec fn has_recorded(start: Ledger, ledger: Ledger, joint: JointId, received: [Int]) -> Bool {
+  received.size == start.accounts.size and every id: LineId {
+    if start.accounts.get(id) is some(account) and joint_id(id, account) == joint {
+      is_judged_alike(start, ledger, id)
+        and 0
+          <= received[position_of(start.accounts, id)]
+          <= ledger.accounts[id].kept.refunded_cents
     }
-}
-
-proof fn each_is_filed(accounts: Map<LineId, Account>, order: Order) {
-  require every line in order.lines { accounts.has(LineId { order: order.id, line: line.id }) }
-
-  spec purchases = filed_purchases(accounts, order)
-  claim purchases.size == order.lines.size
-  claim every at, line in order.lines {
-    accounts.get(LineId { order: order.id, line: line.id }) is some(account)
-      and account.purchase == purchases[at]
   }
 }
 
-proof fn alike_lines_agree(lines: [Line], purchases: [Purchase], first: Int) {
-  require 0 <= first < lines.size, are_joined(purchases, lines)
-
-  spec weights = alike_paid(lines[first], lines, purchases)
-  spec joint_paid = purchases[first].joint.cost.paid_cents()
-  claim weights.size == lines.size and weights.sum() == joint_paid
+proof fn weights_agree(ledger: Ledger, joint: JointId) {
+  spec entries = ledger.accounts.entry_list()
+  spec weights = entries.map(entry => kept_paid(joint, entry.key, entry.value))
   claim every weight in weights { weight >= 0 }
-  claim every at, other in lines {
-    if are_alike(lines[first], other) {
-      purchases[at].joint.cost.paid_cents() == joint_paid
-        and purchases[at].cost.paid_cents() == weights[at]
+  claim every id: LineId {
+    if ledger.kept_purchase(id) is some(purchase) and joint_id(id, ledger.accounts[id]) == joint {
+      purchase.joint.cost.paid_cents() == weights.sum()
+        and purchase.cost.paid_cents() == weights[position_of(ledger.accounts, id)]
     }
   }
 
-  spec all = with_costs(lines, purchases.map(purchase => purchase.cost))
-  prove every other in lines {
-    if are_alike(lines[first], other) { alike_to(other, all) == alike_to(lines[first], all) }
-  }
-
-  prove joint_paid == alike_to(lines[first], all)
-    .sum(part => part.cost.shelf_cents - part.cost.coupon_cents + part.cost.delivery_cents)
-  filter_sum(
-    all,
-    part => are_alike(lines[first], part.line),
-    part => part.cost.shelf_cents - part.cost.coupon_cents + part.cost.delivery_cents,
-  )
+  prove weights.sum()
+    == kept_sum(ledger.accounts, joint, :shelf_cents)
+      - kept_sum(ledger.accounts, joint, :coupon_cents)
+      + kept_sum(ledger.accounts, joint, :delivery_cents)
 }
 
 proof fn shares_add_up(received: [Int], weights: [Int], whole: Int, drop: Int) {
