@@ -279,6 +279,7 @@ pub fn Ledger.settle(
     adds_refund(old @accounts, @accounts, id, result.refund_cents)
   }
 
+  claim keeps_shortfall(old @accounts, @accounts, id)
   claim if fails { identical(self, old self) }
 
   decision = @preview(id, claimed_at, policy, history)
@@ -295,6 +296,7 @@ pub fn Ledger.preview_return(self, id: LineId, packs: Quantity, returned_at: Mom
   claim succeeds == (refusal is none)
   claim if fails given { given == refusal }
   claim if succeeds { result.is_for(@accounts[id], packs) }
+  claim if succeeds { result.refund_cents <= @accounts[id].kept.unrefunded_cents() }
 
   account = @accounts.get(id) else fail :unknown_line
   if returned_at < account.purchase.bought_at { fail :before_purchase }
@@ -315,6 +317,7 @@ pub fn Ledger.settle_return(edit self, id: LineId, packs: Quantity, returned_at:
     adds_return(old @accounts, @accounts, id, packs, result.refund_cents)
   }
 
+  claim keeps_shortfall(old @accounts, @accounts, id)
   claim if fails { identical(self, old self) }
 
   due = @preview_return(id, packs, returned_at)
@@ -440,6 +443,17 @@ pub spec fn share_due(purchase: Purchase, drop: Int) -> Int {
   paid_for_all = purchase.joint.cost.paid_cents()
   if paid_for_all == 0 { return 0 }
   drop * purchase.cost.paid_cents() / paid_for_all
+}
+
+// No claim or return pays what an earlier return fell short by, or leaves the buyer any shorter.
+spec fn keeps_shortfall(
+  earlier: Map<LineId, Account>,
+  later: Map<LineId, Account>,
+  id: LineId,
+) -> Bool {
+  if earlier.get(id) is some(was) {
+    later.get(id) is some(now) and now.shortfall_cents() == was.shortfall_cents()
+  }
 }
 
 // Whether one line's refunds grew by this much, and no other line changed.

@@ -43,6 +43,14 @@ fn Event.is_return_of(self, product: ProductId, ledger: Ledger) -> Bool {
   }
 }
 
+// Whether it's an earlier return that paid less than was due.
+fn Event.is_short(self, ledger: Ledger) -> Bool {
+  self is :record_return(id, packs, cents)
+    and ledger.accounts.get(id) is some(account)
+    and packs <= account.kept.packs
+    and cents < account.return_of(packs).refund_cents
+}
+
 // Makes the call, and returns the cents that it gave back.
 fn Event.apply(self, edit ledger: Ledger) -> Cents {
   claim remembers(old ledger.accounts, ledger.accounts)
@@ -58,6 +66,12 @@ fn Event.apply(self, edit ledger: Ledger) -> Cents {
     if (old ledger.accounts).has(id) and @line() != id {
       ledger.accounts.get(id) == (old ledger.accounts).get(id)
     }
+  }
+
+  claim if @line() is some(id) and old ledger.accounts.get(id) is some(was) {
+    ledger.accounts.get(id) is some(now)
+      and now.refunded_cents == was.refunded_cents + result
+      and (now.shortfall_cents() <= was.shortfall_cents() or @is_short(old ledger))
   }
 
   {
@@ -109,6 +123,70 @@ fn apply_between_claims(events: [Event], id: LineId, edit ledger: Ledger) {
 
     if not event.is_return_of(product, ledger) { _ = event.apply(edit ledger) }
   }
+}
+
+// Claims, returns and other refunds never give back more on a line than was paid for it. Once every
+// pack is back, with no shortfall, they total exactly that.
+pub fn a_line_gets_back_what_was_paid(
+  take ledger: Ledger,
+  order: Order,
+  line_index: Size,
+  events: [Event],
+) -> Bool {
+  require line_index < order.lines.size
+  claim if succeeds { result }
+
+  id = LineId { order: order.id, line: order.lines[line_index].id }
+  ledger.add_order(order)
+  paid_cents = ledger.accounts[id].purchase.cost.paid_cents()
+  var total: i128 = 0, had_shortfall = false
+  for event in events {
+    invariant ledger.accounts.get(id) is some(account)
+      and account.purchase.cost.paid_cents() == paid_cents
+      and account.refunded_cents == total
+      and (had_shortfall or account.shortfall_cents() == 0)
+
+    if event.line() == id and event.is_short(ledger) { had_shortfall = true }
+    cents = event.apply(edit ledger)
+    if event.line() == id { total += cents }
+  }
+
+  is_all_back = ledger.accounts[id].kept.packs == 0
+  if is_all_back and not had_shortfall { total == paid_cents } else { total <= paid_cents }
+}
+
+// Recording a run's payouts and returns in order is always accepted, and leaves the very same
+// ledger, so the next run gives the answers that one long run would.
+pub fn payouts_carry_over(start: Ledger, events: [Event]) -> ProofOnly<Bool> {
+  claim succeeds and result
+
+  var one_run = copy start, next_run = copy start
+  for event in events {
+    invariant identical(next_run, one_run)
+
+    match event {
+      :settle(request) => {
+        decision = one_run.settle(request.id, request.at, request.policy, request.history) catch _ {
+          continue
+        }
+
+        next_run.record_refund(request.id, decision.refund_cents)
+      }
+      :settle_return(id, packs, at) => {
+        returned = one_run.settle_return(id, packs, at) catch _ { continue }
+        prove next_run.accounts.get(id) is some(was)
+          and packs <= was.kept.packs
+          and returned.refund_cents <= was.unrefunded_cents()
+        next_run.record_return(id, packs, returned.refund_cents)
+      }
+      :add_order(_) | :record_refund(_, _) | :record_return(_, _, _) => {
+        _ = event.apply(edit one_run)
+        _ = event.apply(edit next_run)
+      }
+    }
+  }
+
+  proof_only(identical(next_run, one_run))
 }
 
 // Asking twice is never paid twice.
