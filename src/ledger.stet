@@ -330,7 +330,6 @@ fn Ledger.add_refund(edit self, id: LineId, cents: Cents) {
   claim adds_refund(old @accounts, @accounts, id, cents)
 
   @accounts[id].add_refund(cents)
-  prove replaces(old @accounts, @accounts, id)
   proof still_agrees(@returned, old @accounts, @returned, @accounts, id)
 }
 

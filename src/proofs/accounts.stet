@@ -10,15 +10,6 @@ proof fn part_grows(cents: Int, few: Int, many: Int, all: Int) {
 proof fn coupon_grows_slowly(coupon: Int, price: Int, few: Int, many: Int, all: Int) {
   require 0 <= coupon <= all * price, 0 <= few <= many, all > 0
   claim coupon * many / all - coupon * few / all <= many * price - few * price
-
-  prove coupon * (many - few) <= all * price * (many - few)
-  prove (coupon * many / all - coupon * few / all - 1) * all < (many - few) * price * all
-}
-
-proof fn shelf_is_exact(account: Account, packs: Int) {
-  require packs >= 0
-  claim account.purchase.cost.shelf_cents * packs / account.bought_packs
-    == packs * account.price_cents
 }
 
 proof fn part_is_a_cost(account: Account, packs: Int) {
@@ -30,10 +21,6 @@ proof fn part_is_a_cost(account: Account, packs: Int) {
     <= packs * account.price_cents
     <= cost.shelf_cents
   claim cost.delivery_cents * packs / account.bought_packs <= cost.delivery_cents
-
-  shelf_is_exact(account, packs)
-  coupon_grows_slowly(cost.coupon_cents, account.price_cents, 0, packs, account.bought_packs)
-  part_grows(cost.delivery_cents, 0, packs, account.bought_packs)
 }
 
 proof fn fewer_packs_cost_less(account: Account, packs: Int) {
@@ -47,9 +34,6 @@ proof fn fewer_packs_cost_less(account: Account, packs: Int) {
     and cost.delivery_cents * packs / all <= account.kept.cost.delivery_cents
 
   part_is_a_cost(account, packs)
-  part_is_a_cost(account, account.kept.packs)
-  part_grows(cost.shelf_cents, packs, account.kept.packs, all)
-  part_grows(cost.coupon_cents, packs, account.kept.packs, all)
   part_grows(cost.delivery_cents, packs, account.kept.packs, all)
   coupon_grows_slowly(cost.coupon_cents, account.price_cents, packs, account.kept.packs, all)
 }

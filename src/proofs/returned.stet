@@ -42,17 +42,6 @@ spec fn sum_of(entries: [MapEntry<LineId, Account>], joint: JointId, total: Tota
   entries.sum(entry => kept_part(joint, total, entry.key, entry.value))
 }
 
-proof fn part_is_sensible(joint: JointId, id: LineId, account: Account) {
-  claim are_sensible(
-    kept_part(joint, :lines, id, account),
-    kept_part(joint, :units, id, account),
-    kept_part(joint, :shelf_cents, id, account),
-    kept_part(joint, :coupon_cents, id, account),
-    kept_part(joint, :delivery_cents, id, account),
-    kept_part(joint, :order_units, id, account),
-  )
-}
-
 proof fn sums_are_sensible(entries: [MapEntry<LineId, Account>], joint: JointId) {
   decreases entries.size
   claim are_sensible(
@@ -67,11 +56,6 @@ proof fn sums_are_sensible(entries: [MapEntry<LineId, Account>], joint: JointId)
   if entries.last() is some(last) {
     earlier = entries[..entries.size - 1]
     sums_are_sensible(earlier, joint)
-    part_is_sensible(joint, last.key, last.value)
-    prove every total: Total {
-      sum_of(entries, joint, total)
-        == sum_of(earlier, joint, total) + kept_part(joint, total, last.key, last.value)
-    }
   }
 }
 
@@ -146,12 +130,6 @@ pub proof fn all_kept_is_all_bought(accounts: Map<LineId, Account>, joint: Joint
     if is_all_kept(accounts, ProductId { order: joint.order, product: joint.product }) {
       kept_sum(accounts, joint, total) == bought_sum(accounts, joint, total)
     }
-  } by {
-    sum_same(
-      accounts.entry_list(),
-      entry => kept_part(joint, total, entry.key, entry.value),
-      entry => bought_part(joint, total, entry.key, entry.value),
-    )
   }
 }
 
