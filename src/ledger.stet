@@ -11,9 +11,9 @@ import ./orders { Cost, Line, Order, OrderError, Purchase, are_joined }
 import ./policy { Policy }
 import ./rejections { Rejection, explain, explains_all, explains_truly }
 import ./returned {
-  JointId, all_kept_is_all_bought, is_all_kept, joint_id, product_id, Returned, Total, amount,
-  bought_sum, is_kept_purchase, kept_sum, nothing_returned, replaces, still_agrees, there_is_room,
-  total_in,
+  JointId, Returned, Total, all_kept_is_all_bought, amount, bought_sum, is_all_kept,
+  is_kept_purchase, joint_id, kept_sum, nothing_returned, product_id, replaces, still_agrees,
+  there_is_room, total_in,
 }
 
 pub type Ledger {

@@ -221,6 +221,13 @@ pub fn claiming_early_changes_no_total(
   proof if purchase is some(bought) {
     offers = history.offers_for(bought.product)
     best_never_rises(policy, bought, offers, early, first.best, late, second.best)
+
+    // The late claim finds the same drop either way, and the early one found no more.
+    prove second.best?.total_cents == by_waiting.best?.total_cents
+    prove second.already_refunded_cents == by_waiting.already_refunded_cents + first.refund_cents
+    paid = bought.joint.cost.paid_cents()
+    prove share_due(bought, paid - (first.best?.total_cents else paid))
+      <= share_due(bought, paid - (second.best?.total_cents else paid))
   }
 
   second.refund_cents == by_waiting.refund_cents - first.refund_cents
