@@ -1,6 +1,6 @@
 # Price Drop Promises
 
-A library that decides refunds under a store's promise to match later price drops, and a small command that drives it. For each claim it gives the best offer that the buyer could really have used, the refund still due, and why cheaper-looking offers failed.
+A library that decides refunds under a store's promise to match later price drops, and a small command that drives it. For each claim it gives the best offer that the buyer could really have used, the refund still due, and why cheaper-looking offers failed. It also works out what a return is worth.
 
     paid   = shelf price - coupons + delivery    (an order's coupon and delivery are shared among its lines)
     offer  = the whole packs that cover what was bought + its delivery
@@ -16,14 +16,29 @@ A claim pays only its own line, and no other line's refunds affect it. Shares ar
 
 NOTES.md has the choices that the spec left open.
 
+## Returns
+
+    kept   = the line's original shelf price, coupons and delivery, each × packs kept ÷ packs bought, rounded down
+    P, R   = what the kept packs cost just before the return, and the refunds on them
+    value  = how much P falls
+    refund = value × (P - R) ÷ P, rounded down, or 0 if P is 0
+
+The rest of the value was refunded before, and comes off R. The store has already accepted the goods, so windows, exclusions and offers don't matter, and no other line's cost or refunds change.
+
+After a return, **only kept packs count** in a claim: in its own figures, its joint purchase, and the order's total for limits and stock. It pays the line's share less R, and adds that to R. A line with nothing kept leaves its joint purchase. The window still runs from the purchase.
+
+**Money is never taken back, even if the kept packs wouldn't have earned a drop that was paid.** Someone who buys four boxes at 1000 gets 1200 from an offer of 700 with a minimum of four. If they then return one, they get 700 for it and keep 900 on the other three, which are below that minimum.
+
+An **earlier return** is given with what was really paid for it. P and R change as above, and any cents beyond what was due are added to R. A shortfall, such as a restocking fee, is never paid later. A refund without packs is only money: it's added to R, and its packs still count. R stops at P.
+
 ## The command
 
     stet build src/price-drop/main.stet -o tmp/price-drop
     tmp/price-drop --pretty examples/coffee.json
 
-It reads one JSON document, from a file or standard input, and prints a JSON answer for each claim, in order. Without `--pretty`, each is one line. In the example, the first claim is paid 150 cents, the second a further 391 once a rival restocks, and the third is too late.
+It reads one JSON document, from a file or standard input, and prints a JSON answer for each claim or return. They take effect in the order listed, whatever their times. Without `--pretty`, each is one line. In the example, the first claim is paid 150 cents, the second a further 391 once a rival restocks, and the third is too late.
 
-The command saves nothing, so **list what earlier runs paid in `refunds`**. It exits with 1 for bad input, having decided nothing, 2 for a wrong option or an unreadable file, 3 if output couldn't be written, and 141 if its reader went away.
+The command saves nothing, so **list what earlier runs paid in `refunds`, in order,** with `packs` for each return, even one that paid nothing. It exits with 1 for bad input, having decided nothing, 2 for a wrong option or an unreadable file, 3 if output couldn't be written, and 141 if its reader went away.
 
 ### Input
 Start from [examples/coffee.json](examples/coffee.json). Fields in brackets are optional. Money is in whole cents, and times are RFC 3339. Give all of a product's pack sizes in one unit, such as grams.
@@ -36,11 +51,13 @@ Start from [examples/coffee.json](examples/coffee.json). Fields in brackets are 
 | `offers` | `id`, `product`, `seller`, `pack_size`, `price_cents` per pack, `delivery`, `starts_at`, [`ends_at`], `stock`, [`min_packs`], [`max_packs`], [`regions`], [`groups`], [`labels`] |
 | their `delivery` | `"free"`; `{"charged": {"cents": 499}}` with [`free_from_cents`]; or `"as_ordered"`, for the store's own offers that would have come in the same parcel |
 | their `stock` | A list of `at` and `packs`, in order of time. Each level holds until the next, and there's none before the first. |
-| [`refunds`] | `order`, `line`, `cents` |
-| `claims` | `order`, `line`, `at` |
+| [`refunds`] | `order`, `line`, `cents`, [`packs`, for an earlier return]. It's bad input to list more packs than are kept, or more cents in all than were paid for the line. |
+| `claims` | `order`, `line`, `at`, [`return_packs`, which makes it a return] |
 
 ### Answers
-A claim is either `refused`, as `unknown_line`, `excluded_goods`, `before_purchase` or `too_late`, or it gets a `decision`. That has `refund_cents`, and the line's own `paid_cents`, `cost` and `already_refunded_cents`. Where two or more lines are alike it also has `together`, with `lines` (how many), `paid_cents` (for them all) and `share_cents` (this line's share).
+A return is either `refused`, as `unknown_line`, `before_purchase` or `too_many_packs`, or it gets `returned`, with `refund_cents`, `value_cents` and `kept_packs`.
+
+A claim is either `refused`, as `unknown_line`, `excluded_goods`, `before_purchase`, `too_late` or `all_returned`, or it gets a `decision`. That has `refund_cents`, and the `paid_cents`, `cost` and `already_refunded_cents` of the line's own kept packs. It has `kept_packs` if that line has had a return. Where two or more lines are alike it also has `together`, with `lines` (how many), `paid_cents` (for them all) and `share_cents` (this line's share).
 
 The rest describes the joint purchase: `best`, if an offer that counts beats what was paid, and `rejected`, which gives these reasons:
 
@@ -73,28 +90,32 @@ pub fn refund_due(order: Order, offers: [Offer], now: Moment) -> Int {
 ```
 `settle` records the refund in the ledger, and `preview` gives the same decision without recording it. Build a new `History` when the offers change.
 
+`settle_return(line, packs, now)` and `preview_return` do the same for a return, and `record_return(line, packs, cents)` records an earlier one. In `ledger.accounts`, a line's `purchase` stays as it was at the checkout, `refunded_cents` is all that it has been given back, and `kept` has its kept packs, their cost and R. `kept_purchase(line)` gives the purchase that a claim is now judged as.
+
 ## What's proved, and what's tested
 Proved of the library's `Ledger` and `History`, for every input:
 - **Orders.** An order is accepted exactly if its id is new, it has lines with different ids, its goods cover its coupons, and its cents and units fit in 64 bits. Each line is filed under its own id, with its own product, category, units and price, and with shares of the order's coupon and delivery that are less than a cent from exact.
-- **Joint purchases.** A line's joint purchase adds up the units, shelf prices, coupons and delivery shares of exactly the lines alike to it. With none alike, it's just that line.
-- **The cap.** Total refunds on a line never exceed the cents paid for it, and those amounts add up to what the buyer was charged for the order. The ledger never forgets a refund.
-- **Refusals.** A claim is refused exactly if its line is unknown, its goods are excluded, or it comes before the purchase or after the window and the grace days. The first of those is the one named. A window is as long as the policy says for the line's category, up to about 36,000 years.
+- **Joint purchases.** A line's joint purchase adds up the units, shelf prices, coupons and delivery shares of the kept packs on exactly the lines alike to it, and counts the lines that have any. With none alike, it's just that line's. The order's total of a product counts only kept packs too. Until some of an order's product is returned, its lines are judged just as they were bought.
+- **The cap.** Claims, returns and other refunds never give back more on a line than was paid for it, and those amounts add up to what the buyer was charged for the order. Once every pack is back, with no shortfall, they total exactly what was paid. The ledger never forgets a refund or a return.
+- **Returns.** A return's value and refund, the kept packs' cost and R are exactly as under Returns above, for earlier returns and refunds too. No claim or return pays an earlier shortfall. An earlier one is accepted exactly if its line is known, its packs are still kept and it stays within the cap.
+- **One run or several.** Recording a run's payouts and returns in order is always accepted, and leaves the very same ledger as the run did.
+- **Refusals.** A claim is refused exactly if its line is unknown, its goods are excluded, it comes before the purchase or after the window and the grace days, or nothing is kept. A return is refused exactly if its line is unknown, it comes before the purchase, or it has more packs than are kept. The first of those is the one named. A window is as long as the policy says for the line's category, up to about 36,000 years.
 - **The best offer** is for the line's product, and was in stock, within the window, open to the buyer at that quantity and not excluded. Its total is the whole packs that cover the joint purchase, plus its delivery for those packs. Those packs meet its minimum, its limit and its stock. No such offer is cheaper, a tie goes to the first, and one is found whenever any beats what was paid for the joint purchase.
-- **The refund** is exactly the line's share of the joint drop, rounded down, less its own earlier refunds, or 0. So the same claim made again pays nothing, and if the offers and the policy stay the same, claiming early and again later pays a line as much in all as waiting. Without a price per unit below the joint purchase's average, a refund is never more than the order's delivery charge.
-- **Alike lines share one drop.** However often and in whatever order they're claimed, those claims never pay more in all than the largest joint drop that any of them found, even if the offers or the policy change.
-- **A decision's figures** are the line's, the joint purchase's and the best offer's own, their parts add up, and the formula above gives the refund from them. It has `together` exactly if two or more lines are alike.
+- **The refund** is exactly the line's share of the joint drop, rounded down, less the earlier refunds on its kept packs, or 0. So if none of the order's product is returned in between, the same claim made again pays nothing. If also the offers and the policy stay the same, and the line gets no other refund, claiming early and again later pays it as much in all as waiting. Without a price per unit below the joint purchase's average, a refund is never more than the order's delivery charge.
+- **Alike lines share one drop.** However often and in whatever order they're claimed, those claims never pay more in all than the largest joint drop that any of them found, even if the offers or the policy change. This holds of any claims with no return of that order's product between them.
+- **A decision's figures** are the kept packs', the joint purchase's and the best offer's own, their parts add up, and the formula above gives the refund from them. It has `together` exactly if two or more alike lines have packs kept, and `kept_packs` exactly if its own line has had a return.
 - **Rejections.** The offers listed are exactly the product's others that look cheaper than the joint purchase. Each has its true total and at least one reason, and every reason is true. Of the first three rows of reasons above, all that apply are given.
-- **Safety.** Adding an order, recording a refund or settling a claim changes no other line, and changes nothing if it's refused. Neither they nor building a history can panic, unless memory runs out.
+- **Safety.** Adding an order, or recording or settling a refund, a claim or a return, changes no other line's account, and changes nothing if it's refused. Neither they nor building a history can panic, unless memory runs out.
 
 The proofs stop at the library's calls, and take the orders, offers, earlier refunds and times that it's given as true.
 
 Only tested:
 - Which lines get the odd cents of a coupon or a delivery charge.
 - The order of an offer's reasons, that none is repeated, and that one about its timing or its price is given when it has other reasons too.
-- Which error a refused order, refund or history gets.
-- The command and its JSON, including that it passes each refund and claim to the right line.
-- Speed. It decides 200,000 claims over 10,000 products with ten offers each in about a second, and claims on 100,000 alike lines in less. Each claim reads all of its product's offers, even old ones, and the policy's lists of exclusions. Each line keeps its own copy of the order's id and buyer.
+- Which error a refused order, history, or earlier refund or return gets.
+- The command and its JSON, including that it passes each refund, claim and return to the right line.
+- Speed. It decides 200,000 claims over 10,000 products with ten offers each in about a second, and a return and a claim on each of 100,000 alike lines in less. Each claim reads all of its product's offers, even old ones, and the policy's lists of exclusions. Each line keeps its own copy of the order's id and buyer, and a return, or a claim after one, copies the buyer again.
 
-Whole decisions are also compared with a slow model (src/model.tests), over runs of claims and refunds on orders of up to four lines. Another test there spreads a purchase over several lines, and checks that only the odd cents change.
+Whole answers are also compared with a slow model (src/model.tests), over runs of claims, returns and refunds on orders of up to four lines. Another test there spreads a purchase over several lines, and checks that only the odd cents change.
 
 Numbers' ranges, an offer's dates and limits, and the order of its stock levels are checked at run time. Bad JSON is refused, and building such a value in code panics.
