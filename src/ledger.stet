@@ -7,7 +7,7 @@ import ./comparison { Comparison, best_comparison, is_best }
 import ./eligibility { Inquiry }
 import ./history { History }
 import ./joint { CostedLine, alike_to, are_alike, with_costs }
-import ./orders { Cost, Line, Order, OrderError, Purchase, are_joined }
+import ./orders { Cost, Line, Order, OrderError, Purchase, are_joined, units_of }
 import ./policy { Policy }
 import ./rejections { Rejection, explain, explains_all, explains_truly }
 import ./returned {

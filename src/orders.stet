@@ -77,7 +77,7 @@ spec fn Order.value_cents(self) -> Int { @lines.sum(line => line.value_cents()) 
 
 spec fn Line.value_cents(self) -> Int { @packs * @price_cents - @coupon_cents }
 
-spec fn units_of(product: Text, lines: [Line]) -> Int {
+pub spec fn units_of(product: Text, lines: [Line]) -> Int {
   claim every line in lines {
     if line.product == product { result >= line.packs * line.pack_size }
   }

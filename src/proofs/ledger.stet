@@ -65,6 +65,29 @@ proof fn one_more_part(
   claim adds_parts(first, later, order, parts[..at + 1])
 }
 
+proof fn alike_parts_add_up(order: Order, line: Line, parts: [CostedLine], total: Total) {
+  require total is not :order_units
+  decreases parts.size
+
+  spec alike = alike_to(line, parts)
+  claim parts.sum(part => line_part(joint_of(order, line), total, part)) == match total {
+    :lines => alike.size
+    :units | :order_units => alike.sum(part => part.line.packs * part.line.pack_size)
+    :shelf_cents => alike.sum(part => part.cost.shelf_cents)
+    :coupon_cents => alike.sum(part => part.cost.coupon_cents)
+    :delivery_cents => alike.sum(part => part.cost.delivery_cents)
+  }
+
+  if parts.size > 0 {
+    alike_parts_add_up(order, line, parts[..parts.size - 1], total)
+  }
+}
+
+proof fn product_parts_add_up(joint: JointId, lines: [Line], parts: [CostedLine]) {
+  require parts.map(part => part.line) == lines
+  claim parts.sum(part => line_part(joint, :order_units, part)) == units_of(joint.product, lines)
+}
+
 proof fn totals_are_sums(order: Order, purchases: [Purchase], at: Int) {
   require 0 <= at < order.lines.size, are_joined(purchases, order.lines)
   require purchases[at].is_for(order, order.lines[at])
@@ -76,26 +99,15 @@ proof fn totals_are_sums(order: Order, purchases: [Purchase], at: Int) {
     total_in(purchases[at], total) == parts.sum(part => line_part(joint, total, part))
   }
 
-  prove parts.map(part => part.line) == order.lines
+  product_parts_add_up(joint, order.lines, parts)
   prove purchases[at].joint.is_sum_of(alike_to(line, parts))
-  filter_sum(parts, part => are_alike(line, part.line), _ => 1)
-  filter_sum(
-    parts,
-    part => are_alike(line, part.line),
-    part => part.line.packs * part.line.pack_size,
-  )
-  filter_sum(parts, part => are_alike(line, part.line), part => part.cost.shelf_cents)
-  filter_sum(parts, part => are_alike(line, part.line), part => part.cost.coupon_cents)
-  filter_sum(parts, part => are_alike(line, part.line), part => part.cost.delivery_cents)
-  prove purchases[at].joint.lines == parts.sum(part => line_part(joint, :lines, part))
-  prove purchases[at].joint.units == parts.sum(part => line_part(joint, :units, part))
-  prove purchases[at].joint.cost.shelf_cents
-    == parts.sum(part => line_part(joint, :shelf_cents, part))
-  prove purchases[at].joint.cost.coupon_cents
-    == parts.sum(part => line_part(joint, :coupon_cents, part))
-  prove purchases[at].joint.cost.delivery_cents
-    == parts.sum(part => line_part(joint, :delivery_cents, part))
-  prove purchases[at].order_units == parts.sum(part => line_part(joint, :order_units, part))
+  prove every total: Total {
+    if total is not :order_units {
+      total_in(purchases[at], total) == parts.sum(part => line_part(joint, total, part))
+    }
+  } by {
+    alike_parts_add_up(order, line, parts, total)
+  }
 }
 
 proof fn unknown_order_has_nothing(accounts: Map<LineId, Account>, joint: JointId, total: Total) {
