@@ -100,7 +100,6 @@ proof fn totals_are_sums(order: Order, purchases: [Purchase], at: Int) {
   }
 
   product_parts_add_up(joint, order.lines, parts)
-  prove purchases[at].joint.is_sum_of(alike_to(line, parts))
   prove every total: Total {
     if total is not :order_units {
       total_in(purchases[at], total) == parts.sum(part => line_part(joint, total, part))
