@@ -1,33 +1,11 @@
 // Returns, and the claims that come before and after them.
 import ./accounts { LineId, Return }
-import ./history { History }
-import ./ledger { Decision, Ledger, RefundError, Refusal, Together }
+import ./ledger { Decision, RefundError, Refusal, Together }
 import ./offers { Offer }
 import ./orders { Cost, Line, Order }
-import ./policy { Policy }
 import ./rejections { Rejection }
-import ./samples { boxes, day, offer_at, sample_order, stock_on }
-
-// A ledger with one order, and the offers that its claims are judged against.
-data Shop { ledger: Ledger, history: History, policy: Policy = Policy { window_days: 14 } }
-
-fn order_of(take lines: List<Line>) -> Order { Order { ..sample_order(), lines } }
-
-fn Shop.new(offers: [Offer] = [offer_at(800)], order: Order = order_of([boxes("1", 4)])) -> Shop {
-  var ledger = Ledger.new()
-  ledger.add_order(order)
-  Shop { ledger, history: History.new(offers) }
-}
-
-fn line_id(line: Str) -> LineId { LineId { order: "A", line } }
-
-fn Shop.ask(edit self, line: Str = "1", on: Int = 5) -> Decision {
-  @ledger.settle(line_id(line), day(on), @policy, @history)
-}
-
-fn Shop.send_back(edit self, packs: Int, line: Str = "1", on: Int = 5) -> Return {
-  @ledger.settle_return(line_id(line), packs, day(on))
-}
+import ./samples { boxes, day, offer_at, stock_on }
+import ./shop { Shop, line_id, order_of }
 
 // What's due, what was refunded before, and what was paid.
 fn figures(decision: Decision) -> (Int, Int, Int) {
