@@ -2,11 +2,13 @@
 
 A library that decides refunds under a store's promise to match later price drops, and a small command that drives it. For each claim it gives the best offer that the buyer could really have used, the refund still due, and why cheaper-looking offers failed. It also works out what a return is worth.
 
-    paid   = shelf price - coupons + delivery    (an order's coupon and delivery are shared among its lines)
-    offer  = the whole packs that cover what was bought + its delivery
-    drop   = paid for the line and those alike to it - the best offer for them all, or 0 if there's none
-    share  = drop × paid for the line ÷ paid for them all, rounded down
-    refund = share - the line's earlier refunds, or 0 if that's negative
+    paid       = shelf price - coupons + delivery    (an order's coupon and delivery are shared among its lines)
+    offer      = the whole packs that cover what was bought + its delivery
+    difference = paid for the line and those alike to it - the best offer for them all, or 0 if there's none
+    bonus      = difference × bonus_percent ÷ 100, rounded down, but at most paid for them all - difference
+    drop       = difference + bonus
+    share      = drop × paid for the line ÷ paid for them all, rounded down
+    refund     = share - the line's earlier refunds, or 0 if that's negative
 
 Lines are **alike** if they have the same order, product, category and pack size, whatever their prices and coupons. A claim names one line, but offers are judged against that line and all those alike to it, claimed or not, as one **joint purchase**. Their units, shelf prices, coupons and delivery shares are added up, and whole packs, the minimum, free delivery, what looks cheaper and the reasons all go by those sums. An offer's delivery charge is paid once, and `as_ordered` costs the sum of their shares.
 
@@ -15,6 +17,11 @@ A claim pays only its own line, and no other line's refunds affect it. Shares ar
 **Lines that differ in pack size or category stay apart,** so a small bag's units aren't priced into a claim on a large one. An offer's limit and its stock still have to cover the order's total of the product.
 
 NOTES.md has the choices that the spec left open.
+
+## The bonus
+To promise "we refund the difference, and 10% of it on top", set the policy's `bonus_percent` to 10. It's a whole number from 0 to 100, and 0 if left out. Four boxes that fall from 1000 to 800 then earn 880. The bonus is worked out once for the joint purchase, on a difference that includes any saving on delivery, and is shared as part of the drop. Once paid, it's a refund like any other, for later claims and for returns.
+
+**The bonus stops at what was paid.** If a box falls from 1000 to 50, its bonus is 50 and not 95, so the claim pays 1000.
 
 ## Returns
 
@@ -45,7 +52,7 @@ Start from [examples/coffee.json](examples/coffee.json). Fields in brackets are 
 
 | Part | Fields |
 |-|-|
-| `policy` | `window_days`, [`category_window_days`, as in `{"food": 2}`], [`grace_days` to claim after the window], [`excluded_products`], [`excluded_categories`], [`excluded_sellers`], [`excluded_labels`] |
+| `policy` | `window_days`, [`category_window_days`, as in `{"food": 2}`], [`grace_days` to claim after the window], [`bonus_percent`], [`excluded_products`], [`excluded_categories`], [`excluded_sellers`], [`excluded_labels`] |
 | `orders` | `id`, `buyer` with `region` and [`groups`], `placed_at`, `lines`, [`coupon_cents`], [`delivery_cents`] |
 | their `lines` | `id`, `product`, `category`, `pack_size`, `packs`, `price_cents` per pack, [`coupon_cents` off the whole line] |
 | `offers` | `id`, `product`, `seller`, `pack_size`, `price_cents` per pack, `delivery`, `starts_at`, [`ends_at`], `stock`, [`min_packs`], [`max_packs`], [`regions`], [`groups`], [`labels`] |
@@ -59,7 +66,7 @@ A return is either `refused`, as `unknown_line`, `before_purchase` or `too_many_
 
 A claim is either `refused`, as `unknown_line`, `excluded_goods`, `before_purchase`, `too_late` or `all_returned`, or it gets a `decision`. That has `refund_cents`, and the `paid_cents`, `cost` and `already_refunded_cents` of the line's own kept packs. It has `kept_packs` if that line has had a return. Where two or more lines are alike it also has `together`, with `lines` (how many), `paid_cents` (for them all) and `share_cents` (this line's share).
 
-The rest describes the joint purchase: `best`, if an offer that counts beats what was paid, and `rejected`, which gives these reasons:
+The rest describes the joint purchase: `bonus_cents`, if `bonus_percent` is above 0, which is the whole bonus whatever was refunded before; `best`, if an offer that counts beats what was paid; and `rejected`, which gives these reasons:
 
 | Reason | The offer |
 |-|-|

@@ -53,3 +53,4 @@ pub type Quantity = amounts.Quantity
 pub type Count = amounts.Count
 pub type PacksInStock = offers.PacksInStock
 pub type Days = policy.Days
+pub type Percent = policy.Percent

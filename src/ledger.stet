@@ -52,8 +52,8 @@ pub type Refusal =
   | all_returned
   | too_many_packs
 
-// `best` and `rejected` describe the joint purchase of the claimed line and those alike to it. Only
-// kept packs count, in those and in the line's own figures.
+// `bonus_cents`, `best` and `rejected` describe the joint purchase of the claimed line and those
+// alike to it. Only kept packs count, in those and in the line's own figures.
 pub data Decision {
   refund_cents: Cents,  // What's due now.
   already_refunded_cents: Cents,
@@ -61,6 +61,7 @@ pub data Decision {
   cost: Cost,
   kept_packs: Quantity? = none,  // None if this line has had no return.
   together: Together?,           // None if no other line is alike to this one.
+  bonus_cents: Cents? = none,    // None if the policy has no bonus.
   best: Comparison?,             // None if no offer that counts beats what was paid.
   rejected: List<Rejection>,
 }
@@ -242,8 +243,10 @@ pub fn Ledger.preview(
   best = best_comparison(inquiry, offers)
   paid_cents = purchase.cost.paid_cents()
   joint = purchase.joint
-  drop = if best is some(cheaper) { joint.cost.paid_cents() - cheaper.total_cents } else { 0 }
-  share_cents = joint.share_of(drop, paid_cents)
+  paid_for_all = joint.cost.paid_cents()
+  difference = if best is some(cheaper) { paid_for_all - cheaper.total_cents } else { 0 }
+  bonus_cents = policy.bonus_on(difference, paid_for_all)
+  share_cents = joint.share_of(difference + bonus_cents, paid_cents)
   Decision {
     refund_cents: max(share_cents - account.kept.refunded_cents, 0),
     already_refunded_cents: account.kept.refunded_cents,
@@ -251,10 +254,11 @@ pub fn Ledger.preview(
     cost: purchase.cost,
     kept_packs: if account.kept.packs < account.bought_packs { account.kept.packs } else { none },
     together: if joint.lines > 1 {
-      Together { lines: joint.lines, paid_cents: joint.cost.paid_cents(), share_cents }
+      Together { lines: joint.lines, paid_cents: paid_for_all, share_cents }
     } else {
       none
     },
+    bonus_cents: if policy.bonus_percent > 0 { bonus_cents } else { none },
     rejected: explain(inquiry, offers, best),
     best,
   }

@@ -1,15 +1,19 @@
-// The store's promise: how long it lasts, and what it leaves out.
+// The store's promise: how long it lasts, what it adds, and what it leaves out.
 import json { Json }
+import ./amounts { Cents }
 import ./offers { Offer }
 import ./orders { Purchase }
 
 // A day is 24 hours, whatever the local clocks do.
 pub type Days = Int where it >= 0
 
+pub type Percent = Int where 0 <= it <= 100
+
 pub data Policy {
   window_days: Days,                              // How long after a purchase a drop counts.
   category_window_days: Map<Text, Days> = Map(),  // For categories that have their own window.
   grace_days: Days = 0,                           // How long after the window a claim may be made.
+  bonus_percent: Percent = 0,                     // How much of the difference is refunded on top.
   excluded_products: List<Text> = [],
   excluded_categories: List<Text> = [],
   excluded_sellers: List<Text> = [],
@@ -49,6 +53,15 @@ internal fn Policy.is_too_late_to_claim(self, purchase: Purchase, moment: Moment
   claim if result { @window_has_closed(purchase, moment) }
 
   moment - purchase.bought_at >= @window(purchase) + 24h * @grace_days
+}
+
+// The bonus on a joint purchase's difference. It stops where the two reach what was paid, since
+// refunds never exceed that.
+internal fn Policy.bonus_on(self, difference_cents: Cents, paid_cents: Cents) -> Cents {
+  require difference_cents <= paid_cents
+
+  in_full = difference_cents.mul_div(@bonus_percent, 100, :floor) else never
+  min(in_full, paid_cents - difference_cents)
 }
 
 internal fn Policy.excludes_goods(self, purchase: Purchase) -> Bool {

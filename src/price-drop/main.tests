@@ -85,11 +85,13 @@ test "a decision on alike lines says what they have together" with scenarios {
 }
 
 // Four boxes of tea at $10, which cost $8 from day 1. Each refund and claim is given by its fields
-// other than the order, the line and the time.
-fn run_on_tea(refunds: [Str], claims: [Str]) -> CommandResult {
+// other than the order, the line and the time, and the policy by those other than its window.
+fn run_on_tea(refunds: [Str], claims: [Str], policy: Str = "") -> CommandResult {
   tea = `{"order":"A","line":"1"`
   at = `,"at":"2027-01-06T00:00:00Z"`
-  input = `{"policy":{"window_days":14},`
+  input = `{"policy":{"window_days":14`
+    + policy
+    + `},`
     + `"orders":[{"id":"A","buyer":{"region":"north"},"placed_at":"2027-01-01T00:00:00Z","lines":`
     + `[{"id":"1","product":"tea","category":"food","pack_size":1,"packs":4,"price_cents":1000}]}],`
     + `"offers":[{"id":"sale","product":"tea","seller":"us","pack_size":1,"price_cents":800,`
@@ -147,6 +149,29 @@ test "a return that makes no sense is bad input" with scenarios {
       ),
     )
     expect outcome == CommandResult { exit_code: 1, stderr: "price-drop: {message}\n" }
+  })
+}
+
+test "a decision has bonus_cents only if the policy has a bonus" with scenarios {
+  with_tool(() => {
+    without = run_on_tea([], [""]).stdout
+    expect without.contains(`"refund_cents":800,`) and not without.contains("bonus")
+    expect run_on_tea([], [""], `,"bonus_percent":0`).stdout == without
+
+    (percent, refund, bonus) = each((10, 880, 80), (100, 1600, 800))
+    expect run_on_tea([], [""], ",\"bonus_percent\":{percent}").stdout
+      == without
+        .replace(`"refund_cents":800`, "\"refund_cents\":{refund}")
+        .replace(`"best"`, "\"bonus_cents\":{bonus},\"best\"")
+  })
+}
+
+test "a bonus that isn't a whole number from 0 to 100 is bad input" with scenarios {
+  percent = each("-1", "101", "2.5", `"10"`, "true", "null")
+  with_tool(() => {
+    outcome = run_on_tea([], [""], `,"bonus_percent":` + percent)
+    expect outcome.exit_code == 1 and outcome.stdout == ""
+    expect outcome.stderr.starts_with(`price-drop: "policy.bonus_percent": `)
   })
 }
 

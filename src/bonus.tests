@@ -1,0 +1,125 @@
+// The bonus that a policy adds to the difference.
+import ./accounts { Return }
+import ./ledger { Decision, Together }
+import ./offers { Offer }
+import ./orders { Line, Order }
+import ./samples { boxes, day, offer_at }
+import ./shop { Shop, line_id, order_of }
+
+fn shop_with(
+  offers: [Offer] = [offer_at(800)],
+  order: Order = order_of([boxes("1", 4)]),
+  bonus_percent: Int = 10,
+) -> Shop {
+  var shop = Shop.new(offers, order)
+  shop.policy.bonus_percent = bonus_percent
+  shop
+}
+
+fn refund_and_bonus(decision: Decision) -> (Int, Int?) {
+  (decision.refund_cents, decision.bonus_cents)
+}
+
+test "a claim pays the difference and its bonus, once" {
+  var shop = shop_with()
+  first = shop.ask()
+  expect refund_and_bonus(first) == (880, 80) and first.best?.total_cents == 3200
+  again = shop.ask()
+  expect refund_and_bonus(again) == (0, 80) and again.already_refunded_cents == 880
+}
+
+test "with no bonus in the policy, a decision shows none" {
+  var shop = each(Shop.new(), shop_with(bonus_percent: 0))
+  expect refund_and_bonus(shop.ask()) == (800, none)
+}
+
+test "a further drop pays the further bonus" {
+  var shop = shop_with([offer_at(800), Offer { ..offer_at(700), id: "later", starts_at: day(6) }])
+  expect shop.ask().refund_cents == 880
+  expect refund_and_bonus(shop.ask(on: 7)) == (440, 120)
+}
+
+test "the bonus is rounded down, and there's none without a difference" {
+  (price, refund, bonus) = each((981, 20, 1), (991, 9, 0), (1000, 0, 0))
+  var shop = shop_with([offer_at(price)], order_of([boxes("1")]))
+  decision = shop.ask()
+  expect refund_and_bonus(decision) == (refund, bonus)
+  expect (decision.best is none) == (price == 1000)
+}
+
+test "alike lines share one bonus" {
+  order = order_of([boxes("1"), boxes("2"), boxes("3")])
+  var shop = shop_with([offer_at(2000, pack_size: 3)], order)
+  for line in order.lines {
+    decision = shop.ask(line.id)
+    expect refund_and_bonus(decision) == (366, 100)
+    expect decision.together == Together { lines: 3, paid_cents: 3000, share_cents: 366 }
+  }
+}
+
+test "a saving on delivery earns the bonus too, and earlier refunds don't change it" {
+  (price, refunded, refund, bonus) = each((800, 250, 1180, 130), (1000, 0, 550, 50))
+  order = Order { ..order_of([boxes("1", 4)]), delivery_cents: 500 }
+  var shop = shop_with([offer_at(price)], order)
+  shop.ledger.record_refund(line_id("1"), refunded)
+  expect refund_and_bonus(shop.ask()) == (refund, bonus)
+}
+
+test "a return doesn't pay a bonus again" {
+  var shop = shop_with()
+  expect shop.ask().refund_cents == 880
+  expect shop.send_back(1) == Return { refund_cents: 780, value_cents: 1000, kept_packs: 3 }
+  decision = shop.ask()
+  expect refund_and_bonus(decision) == (0, 60) and decision.already_refunded_cents == 660
+}
+
+test "a claim after a return earns the bonus on the kept packs" {
+  var shop = shop_with()
+  expect shop.send_back(1).refund_cents == 1000
+  expect shop.ask().refund_cents == 660
+}
+
+test "the largest bonus doubles the difference" {
+  var shop = shop_with(bonus_percent: 100)
+  expect refund_and_bonus(shop.ask()) == (1600, 800)
+}
+
+test "a raised bonus pays the extra, and a lowered one takes nothing back" {
+  var shop = shop_with()
+  for (percent, refund, bonus) in [(10, 880, 80), (25, 120, 200), (5, 0, 40)] {
+    shop.policy.bonus_percent = percent
+    expect refund_and_bonus(shop.ask()) == (refund, bonus)
+  }
+}
+
+test "the bonus stops at what was paid" {
+  (price, refund, bonus) = each((91, 999, 90), (90, 1000, 90), (50, 1000, 50), (0, 1000, 0))
+  var shop = shop_with([offer_at(price)], order_of([boxes("1")]))
+  expect refund_and_bonus(shop.ask()) == (refund, bonus)
+  expect refund_and_bonus(shop.ask()) == (0, bonus)
+  expect shop.send_back(1).refund_cents == 1000 - refund
+}
+
+test "a bonus that's cut gives each alike line just what it cost, after its coupon" {
+  order = order_of([boxes("1", 2), Line { ..boxes("2"), coupon_cents: 300 }])
+  var shop = shop_with([offer_at(200)], order, bonus_percent: 100)
+  shop.ledger.record_refund(line_id("1"), 150)
+  expect refund_and_bonus(shop.ask("1")) == (1850, 600)
+  second = shop.ask("2")
+  expect refund_and_bonus(second) == (700, 600)
+  expect second.together == Together { lines: 2, paid_cents: 2700, share_cents: 700 }
+}
+
+test "a bonus never makes up a restocking fee" {
+  var shop = shop_with([offer_at(100)], bonus_percent: 100)
+  shop.ledger.record_return(line_id("1"), 1, 900)
+  expect refund_and_bonus(shop.ask()) == (3000, 300)
+}
+
+test "the largest bonuses are exact" {
+  e18 = 1_000_000_000_000_000_000
+  (percent, price, refund, bonus) = each((50, 5, 6, 2), (100, 1, 9, 1))
+  order = order_of([Line { ..boxes("1"), price_cents: 9 * e18 }])
+  var shop = shop_with([offer_at(price * e18)], order, percent)
+  expect refund_and_bonus(shop.ask()) == (refund * e18, bonus * e18)
+}
