@@ -7,7 +7,7 @@ import ./history { History }
 import ./ledger { Decision, Ledger, RefundError, Refusal, Together }
 import ./offers { Charge, Delivery, Offer }
 import ./orders { Buyer, Cost, Line, Order }
-import ./policy { Policy }
+import ./policy { Percent, Policy }
 import ./rejections { Rejection }
 import ./samples { day, sample_offer, sample_order, sample_policy, stock_on }
 
@@ -297,7 +297,14 @@ fn Model.rejection(self, offer: Offer, claim_day: Int) -> Rejection {
   Rejection { offer: offer.id, total_cents: @total(offer), reasons }
 }
 
-fn Model.decision(self, all_offers: [Offer], claim_day: Int) -> Decision {
+// Adds a cent at a time, while that's within the percentage and within what was paid.
+fn Model.bonus(self, difference: Int, percent: Int) -> Int {
+  var bonus = 0
+  while (bonus + 1) * 100 <= difference * percent and difference + bonus < @paid() { bonus += 1 }
+  bonus
+}
+
+fn Model.decision(self, all_offers: [Offer], claim_day: Int, bonus_percent: Int) -> Decision {
   offers = all_offers.filter(offer => offer.product == @line.product)
   best: Comparison? = offers
     .filter_map(offer => @comparison(offer, claim_day))
@@ -306,7 +313,9 @@ fn Model.decision(self, all_offers: [Offer], claim_day: Int) -> Decision {
   rejected = offers
     .filter(offer => @looks_cheaper(offer) and offer.id != best?.offer)
     .map(offer => @rejection(offer, claim_day))
-  drop = @paid() - (best?.total_cents else @paid())
+  difference = @paid() - (best?.total_cents else @paid())
+  bonus = @bonus(difference, bonus_percent)
+  drop = difference + bonus
   share = if drop == 0 { 0 } else { drop * model_paid(@tab.cost()) / @paid() }
   together = Together { lines: @lines, paid_cents: @paid(), share_cents: share }
   Decision {
@@ -316,6 +325,7 @@ fn Model.decision(self, all_offers: [Offer], claim_day: Int) -> Decision {
     cost: @tab.cost(),
     kept_packs: if @tab.kept == @tab.packs { none } else { @tab.kept },
     together: if @lines >= 2 { together } else { none },
+    bonus_cents: if bonus_percent == 0 { none } else { bonus },
     best,
     rejected,
   }
@@ -330,7 +340,7 @@ type Step =
   | send_back(LineNumber, packs: Few, on: DayNumber)
   | earlier_return(LineNumber, packs: Few, cents: u8)
 
-fn check_against_model(basket: Basket, drafts: [Draft], steps: [Step]) {
+fn check_against_model(basket: Basket, drafts: [Draft], steps: [Step], bonus_percent: Percent = 0) {
   order = basket.order()
   offers = List.filled_by(drafts.size, at => drafts[at].offer(at))
   history = History.new(offers)
@@ -339,6 +349,7 @@ fn check_against_model(basket: Basket, drafts: [Draft], steps: [Step]) {
     window_days,
     category_window_days: Map.of_pairs([("fresh", fresh_window_days)]),
     grace_days,
+    bonus_percent,
     excluded_categories: ["gift cards"],
   }
 
@@ -368,7 +379,7 @@ fn check_against_model(basket: Basket, drafts: [Draft], steps: [Step]) {
         }
 
         expect model.refusal(claim_day) is none
-        expect decision == model.decision(offers, claim_day)
+        expect decision == model.decision(offers, claim_day, bonus_percent)
         tab.pay(decision.refund_cents)
       }
       :send_back(_, packs, on) => if on < 0 {
@@ -399,8 +410,9 @@ test "any run of claims, returns and refunds is answered as the model says" (
   basket: Basket,
   drafts: List<Draft>,
   steps: List<Step>,
+  bonus_percent: Percent,
 ) {
-  check_against_model(basket, drafts, steps)
+  for percent in [0, bonus_percent] { check_against_model(basket, drafts, steps, percent) }
 }
 
 // Generated orders seldom have alike lines with a return between their claims. Here two lines are
@@ -412,6 +424,7 @@ test "claims on related lines follow each return as the model says" (
   delivery_cents: Small,
   drafts: List<Draft>,
   steps: List<Step>,
+  bonus_percent: Percent,
 ) {
   third = Item { pack_size: 2, packs: packs[2] }
   basket = Basket {
@@ -429,7 +442,9 @@ test "claims on related lines follow each return as the model says" (
   }
 
   claims = List.filled_by(3, at => Step.settle(at, 4))
-  check_against_model(basket, drafts, steps.flat_map(step => [step] + claims))
+  for percent in [0, bonus_percent] {
+    check_against_model(basket, drafts, steps.flat_map(step => [step] + claims), percent)
+  }
 }
 
 // Generated worlds seldom land exactly on a threshold, so this walks across each one. It claims for
@@ -462,10 +477,11 @@ test "each threshold falls where the model says" {
 data Portion { packs: Few, coupon_cents: Small }
 type FewPortions = List<Portion> where 2 <= it.size <= 4
 
-fn preview_each_line(order: Order, history: History) -> List<Decision> {
+fn preview_each_line(order: Order, history: History, bonus_percent: Percent) -> List<Decision> {
+  policy = Policy { ..sample_policy(), bonus_percent }
   var ledger = Ledger.new()
   ledger.add_order(order)
-  ledger.accounts.keys().map(id => ledger.preview(id, day(8), sample_policy(), history))
+  ledger.accounts.keys().map(id => ledger.preview(id, day(8), policy, history))
 }
 
 // This compares the ledger with itself, so it doesn't share the model's reading of the rules.
@@ -475,6 +491,7 @@ test "spreading goods over several lines changes only the odd cents" (
   coupon_cents: Small,
   delivery_cents: Small,
   drafts: List<Draft>,
+  bonus_percent: Percent,
 ) {
   items = portions.map(portion => Item {
     pack_size,
@@ -490,12 +507,15 @@ test "spreading goods over several lines changes only the odd cents" (
   }
 
   history = History.new(List.filled_by(drafts.size, at => drafts[at].offer(at)))
-  whole = preview_each_line(Order { ..spread, lines: [one_line] }, history)[0]
-  parts = preview_each_line(spread, history)
-  odd_cents = whole.refund_cents - parts.sum(decision => decision.refund_cents)
-  expect 0 <= odd_cents < parts.size
-  for decision in parts {
-    expect decision.best == whole.best
-    expect decision.rejected == whole.rejected
+  for percent in [0, bonus_percent] {
+    whole = preview_each_line(Order { ..spread, lines: [one_line] }, history, percent)[0]
+    parts = preview_each_line(spread, history, percent)
+    odd_cents = whole.refund_cents - parts.sum(decision => decision.refund_cents)
+    expect 0 <= odd_cents < parts.size
+    for decision in parts {
+      expect decision.bonus_cents == whole.bonus_cents
+      expect decision.best == whole.best
+      expect decision.rejected == whole.rejected
+    }
   }
 }
