@@ -220,6 +220,11 @@ pub fn Ledger.preview(
   claim if succeeds { @is_right(id, result, claimed_at, policy, history) }
   claim if succeeds { result.refund_cents <= @accounts[id].kept.unrefunded_cents() }
 
+  // Where there's no difference, there's no bonus.
+  claim if succeeds and result.best is none {
+    result.refund_cents == 0 and (result.bonus_cents else 0) == 0
+  }
+
   account = @accounts.get(id) else fail :unknown_line
   if policy.excludes_goods(account.purchase) { fail :excluded_goods }
   if claimed_at < account.purchase.bought_at { fail :before_purchase }
@@ -407,26 +412,30 @@ spec fn Ledger.is_right(
   purchase = @kept_purchase(id) else return false
   inquiry = Inquiry { policy, purchase, claimed_at }
   offers = history.offers_for(purchase.product)
-  drop = joint_drop(purchase, decision.best)
+  drop = joint_drop(purchase, decision.best, policy)
   refunded = account.kept.refunded_cents
   is_best(inquiry, offers, decision.best)
     and refunded + decision.refund_cents == max(refunded, share_due(purchase, drop))
     and decision.refund_cents <= drop
-    and decision.agrees_with(account, purchase)
+    and decision.agrees_with(account, purchase, policy)
     and explains_all(purchase.joint, offers, decision.best, decision.rejected)
     and explains_truly(inquiry, offers, decision.best, decision.rejected)
 }
 
 // Whether a decision shows the kept packs' figures, and a buyer who checks it gets the same refund.
-spec fn Decision.agrees_with(self, account: Account, purchase: Purchase) -> Bool {
+spec fn Decision.agrees_with(self, account: Account, purchase: Purchase, policy: Policy) -> Bool {
   Decision { refund_cents, already_refunded_cents, paid_cents, cost, together, best, .. } = self
-  share = share_due(purchase, joint_drop(purchase, best))
+  drop = joint_drop(purchase, best, policy)
+  share = share_due(purchase, drop)
+  bonus = @bonus_cents else 0
   cost == account.kept.cost
     and already_refunded_cents == account.kept.refunded_cents
     and (@kept_packs is none) == (account.kept.packs == account.bought_packs)
     and (@kept_packs is not some(packs) or packs == account.kept.packs)
     and paid_cents == cost.shelf_cents - cost.coupon_cents + cost.delivery_cents
     and refund_cents == max(share - already_refunded_cents, 0)
+    and (@bonus_cents is none) == (policy.bonus_percent == 0)
+    and joint_difference(purchase, best) + bonus == drop
     and (together is none) == (purchase.joint.lines == 1)
     and if together is some(shown) {
       shown.lines == purchase.joint.lines
@@ -434,12 +443,17 @@ spec fn Decision.agrees_with(self, account: Account, purchase: Purchase) -> Bool
         and shown.share_cents == share
     } else {
       refund_cents
-        == max(paid_cents - (best?.total_cents else paid_cents) - already_refunded_cents, 0)
+        == max(paid_cents - (best?.total_cents else paid_cents) + bonus - already_refunded_cents, 0)
     }
 }
 
-spec fn joint_drop(purchase: Purchase, best: Comparison?) -> Int {
+spec fn joint_difference(purchase: Purchase, best: Comparison?) -> Int {
   if best is some(cheaper) { purchase.joint.cost.paid_cents() - cheaper.total_cents } else { 0 }
+}
+
+pub spec fn joint_drop(purchase: Purchase, best: Comparison?, policy: Policy) -> Int {
+  difference = joint_difference(purchase, best)
+  difference + policy.bonus_due(difference, purchase.joint.cost.paid_cents())
 }
 
 pub spec fn share_due(purchase: Purchase, drop: Int) -> Int {

@@ -7,7 +7,7 @@ import ./comparison { Comparison, is_best }
 import ./eligibility { Inquiry, counts }
 import ./history { History }
 import ./joint { alike_shelf_cents, alike_units }
-import ./ledger { Ledger, remembers, share_due }
+import ./ledger { Ledger, joint_drop, remembers, share_due }
 import ./offers { Offer }
 import ./orders { Line, Order, Purchase }
 import ./policy { Policy }
@@ -225,9 +225,9 @@ pub fn claiming_early_changes_no_total(
     // The late claim finds the same drop either way, and the early one found no more.
     prove second.best?.total_cents == by_waiting.best?.total_cents
     prove second.already_refunded_cents == by_waiting.already_refunded_cents + first.refund_cents
-    paid = bought.joint.cost.paid_cents()
-    prove share_due(bought, paid - (first.best?.total_cents else paid))
-      <= share_due(bought, paid - (second.best?.total_cents else paid))
+    prove joint_drop(bought, first.best, policy) <= joint_drop(bought, second.best, policy)
+    prove share_due(bought, joint_drop(bought, first.best, policy))
+      <= share_due(bought, joint_drop(bought, second.best, policy))
   }
 
   second.refund_cents == by_waiting.refund_cents - first.refund_cents
@@ -305,7 +305,8 @@ fn Claim.make(self, edit ledger: Ledger) -> (Cents, Cents) {
 
   decision = ledger.settle(@id, @at, @policy, @history) catch _ { return (0, 0) }
   paid = decision.together?.paid_cents else decision.paid_cents
-  (decision.refund_cents, paid - (decision.best?.total_cents else paid))
+  difference = paid - (decision.best?.total_cents else paid)
+  (decision.refund_cents, difference + (decision.bonus_cents else 0))
 }
 
 // The seller would have sold just the packs that the best comparison shows, at the time it shows.
@@ -361,7 +362,7 @@ pub fn no_refund_without_a_drop(
   require line_index < order.lines.size
   claim if succeeds and result > 0 {
     any offer in offers {
-      could_earn(offer, order, order.lines[line_index], claimed_at, result)
+      could_earn(offer, order, order.lines[line_index], claimed_at, policy, result)
     }
   }
 
@@ -378,8 +379,11 @@ pub fn no_refund_without_a_drop(
   prove every offer in same_product { offer.product == line.product and offers.has(offer) }
   prove every offer in same_product {
     if counts(inquiry, offer)
-        and refund_cents <= purchase.joint.cost.paid_cents() - offer.total_cents(purchase.joint) {
-      could_earn(offer, order, line, claimed_at, refund_cents)
+        and refund_cents <= with_bonus(
+          policy,
+          purchase.joint.cost.paid_cents() - offer.total_cents(purchase.joint),
+        ) {
+      could_earn(offer, order, line, claimed_at, policy, refund_cents)
     }
   } by {
     saving_needs_a_drop(order, line, purchase, offer)
@@ -404,7 +408,8 @@ pub fn no_refund_on_kept_packs_without_a_drop(
   claim if succeeds and result > 0 {
     ledger.kept_purchase(claimed) is some(kept) and any offer in offers {
       was_on_offer(offer, order, order.lines[line_index], claimed_at)
-        and (offer.has_lower_unit_price(kept.joint) or result <= order.delivery_cents)
+        and (offer.has_lower_unit_price(kept.joint)
+          or result <= with_bonus(policy, order.delivery_cents))
     }
   }
 
@@ -433,9 +438,13 @@ pub fn no_refund_on_kept_packs_without_a_drop(
   prove every offer in same_product { offer.product == line.product and offers.has(offer) }
   prove every offer in same_product {
     if counts(inquiry, offer)
-        and refund_cents <= purchase.joint.cost.paid_cents() - offer.total_cents(purchase.joint) {
+        and refund_cents <= with_bonus(
+          policy,
+          purchase.joint.cost.paid_cents() - offer.total_cents(purchase.joint),
+        ) {
       was_on_offer(offer, order, line, claimed_at)
-        and (offer.has_lower_unit_price(purchase.joint) or refund_cents <= order.delivery_cents)
+        and (offer.has_lower_unit_price(purchase.joint)
+          or refund_cents <= with_bonus(policy, order.delivery_cents))
     }
   }
 
@@ -443,11 +452,20 @@ pub fn no_refund_on_kept_packs_without_a_drop(
 }
 
 // Unless the offer's price per unit is lower, the refund is no more than the order's delivery
-// charge.
-spec fn could_earn(offer: Offer, order: Order, line: Line, claimed_at: Moment, cents: Int) -> Bool {
+// charge and the bonus on that.
+spec fn could_earn(
+  offer: Offer,
+  order: Order,
+  line: Line,
+  claimed_at: Moment,
+  policy: Policy,
+  cents: Int,
+) -> Bool {
   was_on_offer(offer, order, line, claimed_at)
-    and (is_drop(offer, order, line) or cents <= order.delivery_cents)
+    and (is_drop(offer, order, line) or cents <= with_bonus(policy, order.delivery_cents))
 }
+
+spec fn with_bonus(policy: Policy, cents: Int) -> Int { cents + policy.full_bonus(cents) }
 
 // The offer is for the line's own product, and was advertised between the order and the claim.
 spec fn was_on_offer(offer: Offer, order: Order, line: Line, claimed_at: Moment) -> Bool {
