@@ -10,7 +10,7 @@ import ./joint { alike_shelf_cents, alike_units }
 import ./ledger { Ledger, joint_drop, remembers, share_due }
 import ./offers { Offer }
 import ./orders { Line, Order, Purchase }
-import ./policy { Policy }
+import ./policy { Percent, Policy }
 import ./returned {
   JointId, ProductId, counts_toward, is_all_kept, joint_id, kept_part, kept_sum, product_id,
   total_in,
@@ -307,6 +307,39 @@ fn Claim.make(self, edit ledger: Ledger) -> (Cents, Cents) {
   paid = decision.together?.paid_cents else decision.paid_cents
   difference = paid - (decision.best?.total_cents else paid)
   (decision.refund_cents, difference + (decision.bonus_cents else 0))
+}
+
+// A bonus never changes which offer is best, which are rejected and why, or whether a claim is
+// refused. And it never leaves the buyer with less.
+pub fn a_bonus_changes_only_the_money(
+  ledger: Ledger,
+  id: LineId,
+  claimed_at: Moment,
+  policy: Policy,
+  bonus_percent: Percent,
+  history: History,
+) -> Bool {
+  require policy.bonus_percent == 0
+  claim result
+
+  generous = Policy { ..policy, bonus_percent }
+  plain = ledger.preview(id, claimed_at, policy, history) catch refusal {
+    _ = ledger.preview(id, claimed_at, generous, history) catch other { return other == refusal }
+    return false
+  }
+
+  topped_up = ledger.preview(id, claimed_at, generous, history) catch _ { return false }
+  prove topped_up.best == plain.best
+  prove topped_up.rejected == plain.rejected
+  proof if ledger.kept_purchase(id) is some(purchase) {
+    prove joint_drop(purchase, plain.best, policy) <= joint_drop(purchase, plain.best, generous)
+    prove share_due(purchase, joint_drop(purchase, plain.best, policy))
+      <= share_due(purchase, joint_drop(purchase, plain.best, generous))
+  }
+
+  topped_up.best == plain.best
+    and topped_up.rejected == plain.rejected
+    and topped_up.refund_cents >= plain.refund_cents
 }
 
 // The seller would have sold just the packs that the best comparison shows, at the time it shows.
