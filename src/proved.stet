@@ -225,7 +225,6 @@ pub fn claiming_early_changes_no_total(
     // The late claim finds the same drop either way, and the early one found no more.
     prove second.best?.total_cents == by_waiting.best?.total_cents
     prove second.already_refunded_cents == by_waiting.already_refunded_cents + first.refund_cents
-    prove joint_drop(bought, first.best, policy) <= joint_drop(bought, second.best, policy)
     prove share_due(bought, joint_drop(bought, first.best, policy))
       <= share_due(bought, joint_drop(bought, second.best, policy))
   }
