@@ -108,8 +108,9 @@ Proved of the library's `Ledger` and `History`, for every input:
 - **One run or several.** Recording a run's payouts and returns in order is always accepted, and leaves the very same ledger as the run did.
 - **Refusals.** A claim is refused exactly if its line is unknown, its goods are excluded, it comes before the purchase or after the window and the grace days, or nothing is kept. A return is refused exactly if its line is unknown, it comes before the purchase, or it has more packs than are kept. The first of those is the one named. A window is as long as the policy says for the line's category, up to about 36,000 years.
 - **The best offer** is for the line's product, and was in stock, within the window, open to the buyer at that quantity and not excluded. Its total is the whole packs that cover the joint purchase, plus its delivery for those packs. Those packs meet its minimum, its limit and its stock. No such offer is cheaper, a tie goes to the first, and one is found whenever any beats what was paid for the joint purchase.
-- **The refund** is exactly the line's share of the joint drop, rounded down, less the earlier refunds on its kept packs, or 0. So if none of the order's product is returned in between, the same claim made again pays nothing. If also the offers and the policy stay the same, and the line gets no other refund, claiming early and again later pays it as much in all as waiting. Without a price per unit below the joint purchase's average, a refund is never more than the order's delivery charge.
-- **Alike lines share one drop.** However often and in whatever order they're claimed, those claims never pay more in all than the largest joint drop that any of them found, even if the offers or the policy change. This holds of any claims with no return of that order's product between them.
+- **The refund** is exactly the line's share of the joint drop, rounded down, less the earlier refunds on its kept packs, or 0. So if the offers and the policy stay the same, and none of the order's product is returned in between, the same claim made again pays nothing. If also the line gets no other refund, claiming early and again later pays it as much in all as waiting. Without a price per unit below the joint purchase's average, a refund is never more than the order's delivery charge and the bonus on that.
+- **The bonus** is exactly as in the formula at the top, so it's 0 where there's no difference, and with no bonus in the policy the drop is just the difference. A decision has `bonus_cents` exactly if `bonus_percent` is above 0. From the same ledger, a claim with a bonus gets the same refusal, or the same `best` and `rejected`, as it would without, and never a smaller refund. The rules on the cap, the refund and the drop all include the bonus.
+- **Alike lines share one drop.** However often and in whatever order they're claimed, those claims never pay more in all than the largest joint drop that any of them found, even if the offers, the policy or its bonus change. This holds of any claims with no return of that order's product between them.
 - **A decision's figures** are the kept packs', the joint purchase's and the best offer's own, their parts add up, and the formula above gives the refund from them. It has `together` exactly if two or more alike lines have packs kept, and `kept_packs` exactly if its own line has had a return.
 - **Rejections.** The offers listed are exactly the product's others that look cheaper than the joint purchase. Each has its true total and at least one reason, and every reason is true. Of the first three rows of reasons above, all that apply are given.
 - **Safety.** Adding an order, or recording or settling a refund, a claim or a return, changes no other line's account, and changes nothing if it's refused. Neither they nor building a history can panic, unless memory runs out.
