@@ -103,26 +103,30 @@ pub fn refund_due(order: Order, offers: [Offer], now: Moment) -> Int {
 Proved of the library's `Ledger` and `History`, for every input:
 - **Orders.** An order is accepted exactly if its id is new, it has lines with different ids, its goods cover its coupons, and its cents and units fit in 64 bits. Each line is filed under its own id, with its own product, category, units and price, and with shares of the order's coupon and delivery that are less than a cent from exact.
 - **Joint purchases.** A line's joint purchase adds up the units, shelf prices, coupons and delivery shares of the kept packs on exactly the lines alike to it, and counts the lines that have any. With none alike, it's just that line's. The order's total of a product counts only kept packs too. Until some of an order's product is returned, its lines are judged just as they were bought.
-- **The cap.** Claims, returns and other refunds never give back more on a line than was paid for it, and those amounts add up to what the buyer was charged for the order. Once every pack is back, with no shortfall, they total exactly what was paid. The ledger never forgets a refund or a return.
-- **Returns.** A return's value and refund, the kept packs' cost and R are exactly as under Returns above, for earlier returns and refunds too. No claim or return pays an earlier shortfall. An earlier one is accepted exactly if its line is known, its packs are still kept and it stays within the cap.
+- **The cap.** Claims, returns and other refunds never give back more on a line than was paid for it. Once every pack is back, with no shortfall, they total exactly that. What was paid for an order's lines adds up to what the buyer was charged. The ledger never forgets a refund or a return.
+- **Returns.** A return's value and refund, what the kept packs cost and the refunds on them are exactly as under Returns above, for earlier returns and refunds too. No claim or return pays an earlier shortfall. An earlier return is accepted exactly if its line is known, its packs are still kept and it stays within the cap.
 - **One run or several.** Recording a run's payouts and returns in order is always accepted, and leaves the very same ledger as the run did.
 - **Refusals.** A claim is refused exactly if its line is unknown, its goods are excluded, it comes before the purchase or after the window and the grace days, or nothing is kept. A return is refused exactly if its line is unknown, it comes before the purchase, or it has more packs than are kept. The first of those is the one named. A window is as long as the policy says for the line's category, up to about 36,000 years.
-- **The best offer** is for the line's product, and was in stock, within the window, open to the buyer at that quantity and not excluded. Its total is the whole packs that cover the joint purchase, plus its delivery for those packs. Those packs meet its minimum, its limit and its stock. No such offer is cheaper, a tie goes to the first, and one is found whenever any beats what was paid for the joint purchase.
-- **The refund** is exactly the line's share of the joint drop, rounded down, less the earlier refunds on its kept packs, or 0. So if the offers and the policy stay the same, and none of the order's product is returned in between, the same claim made again pays nothing. If also the line gets no other refund, claiming early and again later pays it as much in all as waiting. Without a price per unit below the joint purchase's average, a refund is never more than the order's delivery charge and the bonus on that.
+- **An offer counts** exactly if it's for the line's product, open to the buyer and not excluded, and was advertised and in stock at some moment in the window, up to the claim. The joint purchase has to reach its minimum. Its limit and its stock have to cover all that's kept of the product on the order, even on lines that aren't alike.
+- **The best offer** is the cheapest that counts, and a tie goes to the first. There is one exactly if an offer that counts beats what was paid for the joint purchase. Its total is the whole packs that cover the joint purchase, plus its delivery for those packs.
+- **The refund** is exactly the line's share of the joint drop, rounded down, less the earlier refunds on its kept packs, or 0. If no offer's price per unit is below the joint purchase's average shelf price, a refund is never more than the order's delivery charge and the bonus on that.
+- **Claiming again.** The same claim, with the same time, pays nothing the second time. Claiming early and again before it's too late pays as much in all as waiting, if the line gets no other refund in between. Both rules need the offers and the policy to stay the same.
 - **The bonus** is exactly as in the formula at the top, so it's 0 where there's no difference, and with no bonus in the policy the drop is just the difference. A decision has `bonus_cents` exactly if `bonus_percent` is above 0. From the same ledger, a claim with a bonus gets the same refusal, or the same `best` and `rejected`, as it would without, and never a smaller refund. The rules on the cap, the refund and the drop all include the bonus.
-- **Alike lines share one drop.** However often and in whatever order they're claimed, those claims never pay more in all than the largest joint drop that any of them found, even if the offers, the policy or its bonus change. This holds of any claims with no return of that order's product between them.
+- **Alike lines share one drop.** However often and in whatever order they're claimed, those claims never pay more in all than the largest joint drop that any of them found, even if the offers, the policy or its bonus change.
 - **A decision's figures** are the kept packs', the joint purchase's and the best offer's own, their parts add up, and the formula above gives the refund from them. It has `together` exactly if two or more alike lines have packs kept, and `kept_packs` exactly if its own line has had a return.
-- **Rejections.** The offers listed are exactly the product's others that look cheaper than the joint purchase. Each has its true total and at least one reason, and every reason is true. Of the first three rows of reasons above, all that apply are given.
+- **Rejections.** The offers listed are exactly the product's others that look cheaper than the joint purchase. Each has its true total and at least one reason, and every reason is true. An exclusion, region, group, minimum or limit that rules an offer out is always given.
 - **Safety.** Adding an order, or recording or settling a refund, a claim or a return, changes no other line's account, and changes nothing if it's refused. Neither they nor building a history can panic, unless memory runs out.
 
-The proofs stop at the library's calls, and take the orders, offers, earlier refunds and times that it's given as true.
+The rules on claiming again and on sharing one drop hold only while none of that product is returned from the order between the claims. A return never takes a drop back, so the kept packs can end up cheaper than any offer.
+
+The proofs stop at the library's calls, and take the orders, offers, earlier refunds and times that it's given as true. So a return that's given twice counts as two, and a payout that's left out of the next run can be paid again.
 
 Only tested:
 - Which lines get the odd cents of a coupon or a delivery charge.
 - The order of an offer's reasons, that none is repeated, and that one about its timing or its price is given when it has other reasons too.
 - Which error a refused order, history, or earlier refund or return gets.
 - The command and its JSON, including that it passes each refund, claim and return to the right line.
-- Speed. It decides 200,000 claims over 10,000 products with ten offers each in about a second, and a return and a claim on each of 100,000 alike lines in less. Each claim reads all of its product's offers, even old ones, and the policy's lists of exclusions. Each line keeps its own copy of the order's id and buyer, and a return, or a claim after one, copies the buyer again.
+- Speed. It decides 200,000 claims over 10,000 products with ten offers each in about a second, and a return and a claim on each of 100,000 alike lines in less. Long lists of exclusions are slow: with 20,000 excluded sellers, those 200,000 claims can take nearly two minutes. Each claim reads all of its product's offers, even old ones. Each line keeps its own copy of the order's id and buyer, and a return, or a claim after one, copies the buyer again.
 
 Whole answers are also compared with a slow model (src/model.tests), over runs of claims, returns and refunds on orders of up to four lines. Another test there spreads a purchase over several lines, and checks that only the odd cents change.
 
