@@ -97,6 +97,8 @@ pub fn refund_due(order: Order, offers: [Offer], now: Moment) -> Int {
 ```
 `settle` records the refund in the ledger, and `preview` gives the same decision without recording it. Build a new `History` when the offers change.
 
+An offer's `stock` is indexed as it's built. Write `stock: StockHistory([StockLevel { at, packs }])`, and read the list back as `stock.levels`. In JSON it's a plain list.
+
 `settle_return(line, packs, now)` and `preview_return` do the same for a return, and `record_return(line, packs, cents)` records an earlier one. In `ledger.accounts`, a line's `purchase` stays as it was at the checkout, `refunded_cents` is all that it has been given back, and `kept` has its kept packs, their cost and R. `kept_purchase(line)` gives the purchase that a claim is now judged as.
 
 ## What's proved, and what's tested

@@ -14,6 +14,7 @@ import ./src/offers
 import ./src/orders
 import ./src/policy
 import ./src/rejections
+import ./src/stock
 
 pub type Kept = accounts.Kept
 
@@ -33,8 +34,9 @@ pub type History = history.History
 pub type Offer = offers.Offer
 pub type Delivery = offers.Delivery
 pub type Charge = offers.Charge
-pub type StockHistory = offers.StockHistory
-pub type StockLevel = offers.StockLevel
+pub type StockHistory = stock.StockHistory
+pub type StockLevels = stock.StockLevels
+pub type StockLevel = stock.StockLevel
 pub type RepeatedOffer = history.RepeatedOffer
 
 pub type Policy = policy.Policy
@@ -51,6 +53,6 @@ pub type Refusal = ledger.Refusal
 pub type Cents = amounts.Cents
 pub type Quantity = amounts.Quantity
 pub type Count = amounts.Count
-pub type PacksInStock = offers.PacksInStock
+pub type PacksInStock = stock.PacksInStock
 pub type Days = policy.Days
 pub type Percent = policy.Percent

@@ -3,6 +3,7 @@ import ./orders { Order }
 import ./samples {
   day, mixed_order, purchase_of, sample_offer, sample_order, sample_policy, stock_on,
 }
+import ./stock { StockHistory }
 
 fn best(offers: [Offer], order: Order = sample_order()) -> Comparison? {
   policy = sample_policy()
@@ -32,7 +33,7 @@ test "the best offer has the lowest delivered total of those that count" {
 }
 
 test "a comparison has the line's own packs, and waits for stock for the whole order" {
-  offer = Offer { ..sample_offer(), stock: [stock_on(0, 5), stock_on(4, 6)] }
+  offer = Offer { ..sample_offer(), stock: StockHistory([stock_on(0, 5), stock_on(4, 6)]) }
   expect best([offer], mixed_order()) == Comparison {
     offer: "sale",
     seller: "rival",

@@ -2,6 +2,7 @@ import ./orders { Buyer, Order }
 import ./samples {
   day, mixed_order, purchase_of, sample_line, sample_offer, sample_order, sample_policy, stock_on,
 }
+import ./stock { StockHistory }
 
 fn judge(
   offer: Offer,
@@ -38,7 +39,8 @@ test "minimums and limits are in the offer's own packs" {
 test "splitting a product over two lines doesn't get around a limit or a short stock" {
   split = Order { ..sample_order(), lines: [sample_line(), sample_line()] }
   expect judge(Offer { ..sample_offer(), max_packs: 2 }, split) == [:above_limit]
-  expect judge(Offer { ..sample_offer(), stock: [stock_on(0, 2)] }, split) == [:out_of_stock]
+  expect judge(Offer { ..sample_offer(), stock: StockHistory([stock_on(0, 2)]) }, split)
+    == [:out_of_stock]
 }
 
 test "only alike lines help a line to reach a minimum" {
@@ -66,9 +68,14 @@ test "with a window of no days, an offer that was already running isn't said to 
 }
 
 test "the price, the stock and the window have to coincide" {
-  restocked = Offer { ..sample_offer(), stock: [stock_on(0, 9), stock_on(2, 1), stock_on(13, 2)] }
+  restocked = Offer {
+    ..sample_offer(),
+    stock: StockHistory([stock_on(0, 9), stock_on(2, 1), stock_on(13, 2)]),
+  }
+
   expect judge(restocked) == []
   expect judge(restocked, claimed_at: day(12)) == [:out_of_stock]
   expect judge(Offer { ..restocked, ends_at: day(13) }) == [:out_of_stock]
-  expect judge(Offer { ..sample_offer(), stock: [stock_on(14, 9)] }) == [:out_of_stock]
+  expect judge(Offer { ..sample_offer(), stock: StockHistory([stock_on(14, 9)]) })
+    == [:out_of_stock]
 }

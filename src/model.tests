@@ -10,6 +10,7 @@ import ./orders { Buyer, Cost, Line, Order }
 import ./policy { Percent, Policy }
 import ./rejections { Rejection }
 import ./samples { day, sample_offer, sample_order, sample_policy, stock_on }
+import ./stock { StockHistory }
 
 type DayNumber = Int where -2 <= it <= 8
 type Few = Int where 1 <= it <= 6
@@ -56,7 +57,8 @@ fn Draft.offer(self, id: Int) -> Offer {
       :at_least(packs) => offer = Offer { ..offer, min_packs: packs, max_packs: none }
       :at_most(packs) => offer = Offer { ..offer, min_packs: 1, max_packs: packs }
       :lasts(days) => offer.ends_at = day(@start + days)
-      :restock(on, before, after) => offer.stock = [stock_on(-9, before), stock_on(on, after)]
+      :restock(on, before, after) =>
+        offer.stock = StockHistory([stock_on(-9, before), stock_on(on, after)])
       :postage(cents, free_from_cents) =>
         offer.delivery = :charged(Charge { cents, free_from_cents })
       :as_ordered => offer.delivery = :as_ordered
@@ -237,7 +239,7 @@ fn Model.first_day(self, offer: Offer, claim_day: Int) -> Int? {
   packs = count_packs(offer, @order_units)
   for today in 0..min(@window(), claim_day + 1) {
     has_ended = offer.ends_at is some(end) and end <= day(today)
-    stock = offer.stock.last_where(level => level.at <= day(today))?.packs else 0
+    stock = offer.stock.levels.last_where(level => level.at <= day(today))?.packs else 0
     if offer.starts_at <= day(today) and not has_ended and stock >= packs { return today }
   }
 

@@ -3,6 +3,7 @@ import json { Json }
 import ./amounts { Cents, Quantity }
 import ./joint { JointPurchase }
 import ./orders { Buyer }
+import ./stock { StockHistory }
 
 // One price on fixed terms. A change of price or terms is a new offer.
 pub data Offer {
@@ -33,13 +34,6 @@ pub type Delivery =
 
 pub data Charge { cents: Cents, free_from_cents: Cents? = none }
 
-// Each level holds until the next one. Before the first, there's no stock.
-pub type StockHistory = List<StockLevel>
-  where every i in 1..it.size { it[i - 1].at < it[i].at }, "has to be in order of time"
-
-pub data StockLevel { at: Moment, packs: PacksInStock }
-pub type PacksInStock = Int where it >= 0
-
 internal fn Offer.serves_region_of(self, buyer: Buyer) -> Bool {
   if @regions is some(regions) { regions.has(buyer.region) } else { true }
 }
@@ -57,18 +51,11 @@ internal fn Offer.packs_for(self, units: Quantity) -> Quantity {
 
 // Whether the offer was advertised at that moment, with at least that many packs in stock.
 pub spec fn Offer.could_supply(self, packs: Int, moment: Moment) -> Bool {
-  @is_advertised_at(moment)
-    and any i in 0..@stock.size { @is_level_at(i, moment) and @stock[i].packs >= packs }
+  @is_advertised_at(moment) and @stock.had(packs, moment)
 }
 
 pub spec fn Offer.is_advertised_at(self, moment: Moment) -> Bool {
   @starts_at <= moment and (@ends_at is not some(end) or moment < end)
-}
-
-spec fn Offer.is_level_at(self, i: Int, moment: Moment) -> Bool {
-  0 <= i < @stock.size
-    and @stock[i].at <= moment
-    and (i + 1 == @stock.size or moment < @stock[i + 1].at)
 }
 
 // Returns the first moment in `since..=until` at which that many packs could have been bought.
@@ -80,18 +67,10 @@ internal fn Offer.first_supply(self, packs: Quantity, since: Moment, until: Mome
     }
   }
 
-  start = max(since, @starts_at)
-  levels_by_start = @stock.partition_point(level => level.at <= start)
-  for i in max(levels_by_start - 1, 0)..@stock.size {
-    level = @stock[i]
-    moment = max(level.at, start)
-    if moment > until { return none }
-    if @ends_at is some(end) and moment >= end { return none }
-    is_superseded = @stock.get(i + 1) is some(next) and next.at <= moment
-    if level.packs >= packs and not is_superseded { return moment }
-  }
-
-  none
+  first = try @stock.first_moment_with(packs, max(since, @starts_at))
+  if first > until { return none }
+  if @ends_at is some(end) and first >= end { return none }
+  first
 }
 
 // The price of the whole packs that would replace the purchase. It's an i128 so that one absurdly

@@ -39,7 +39,13 @@ test "an offer supplies packs only while it's advertised and has enough" {
   offer = Offer {
     ..sample_offer(),
     ends_at: day(9),
-    stock: [stock_on(0, 50), stock_on(2, 1), stock_on(4, 0), stock_on(6, 5), stock_on(9, 50)],
+    stock: StockHistory([
+      stock_on(0, 50),
+      stock_on(2, 1),
+      stock_on(4, 0),
+      stock_on(6, 5),
+      stock_on(9, 50),
+    ]),
   }
 
   expect offer.first_supply(1, day(0), day(20)) == day(2)
@@ -53,7 +59,11 @@ test "an offer supplies packs only while it's advertised and has enough" {
 }
 
 test "there's no stock until a level is recorded" {
-  expect Offer { ..sample_offer(), stock: [] }.first_supply(1, day(0), day(20)) is none
-  expect Offer { ..sample_offer(), stock: [stock_on(5, 1)] }.first_supply(1, day(0), day(20))
-    == day(5)
+  expect Offer { ..sample_offer(), stock: StockHistory([]) }.first_supply(1, day(0), day(20))
+    is none
+  expect Offer { ..sample_offer(), stock: StockHistory([stock_on(5, 1)]) }.first_supply(
+    1,
+    day(0),
+    day(20),
+  ) == day(5)
 }

@@ -2,6 +2,7 @@ import ./comparison { best_comparison }
 import ./offers { Charge }
 import ./orders { Order }
 import ./samples { day, purchase_of, sample_offer, sample_order, sample_policy }
+import ./stock { StockHistory }
 
 fn rejected(offers: [Offer], order: Order = sample_order()) -> List<Rejection> {
   policy = sample_policy()
@@ -20,7 +21,7 @@ test "a low unit price can be undone by pack size, coupons or delivery" {
 }
 
 test "an offer's reasons are all given" {
-  offer = Offer { ..sample_offer(), seller: "bazaar", min_packs: 3, stock: [] }
+  offer = Offer { ..sample_offer(), seller: "bazaar", min_packs: 3, stock: StockHistory([]) }
   expect rejected([offer], Order { ..sample_order(), coupon_cents: 500 })[0].reasons
     == [:excluded_seller, :below_minimum, :out_of_stock, :coupons]
 }

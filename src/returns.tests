@@ -6,6 +6,7 @@ import ./orders { Cost, Line, Order }
 import ./rejections { Rejection }
 import ./samples { boxes, day, offer_at, stock_on }
 import ./shop { Shop, line_id, order_of }
+import ./stock { StockHistory }
 
 // What's due, what was refunded before, and what was paid.
 fn figures(decision: Decision) -> (Int, Int, Int) {
@@ -102,7 +103,7 @@ test "stock has to cover the kept packs of the order's product, whatever else co
     Line { ..boxes("2"), pack_size: 5 },
     Line { ..boxes("3", 9), product: "jam" },
   ])
-  var shop = Shop.new([Offer { ..offer_at(800), stock: [stock_on(0, 2)] }], order)
+  var shop = Shop.new([Offer { ..offer_at(800), stock: StockHistory([stock_on(0, 2)]) }], order)
   shop.ledger.add_order(Order { ..order, id: "B" })
   _ = shop.ledger.settle_return(LineId { order: "B", line: "2" }, 1, day(5))
   _ = shop.send_back(9, "3")

@@ -1,7 +1,8 @@
 // Ordinary values for tests to vary.
-import ./offers { Offer, StockLevel }
+import ./offers { Offer }
 import ./orders { Buyer, Line, Order, Purchase }
 import ./policy { Policy }
+import ./stock { StockHistory, StockLevel }
 
 // Midnight, that many days after 1 January 2027.
 pub fn day(number: Int) -> Moment { Moment.from_seconds(1_798_761_600) + 24h * number }
@@ -49,7 +50,7 @@ pub fn sample_offer() -> Offer {
     price_cents: 800,
     delivery: :free,
     starts_at: day(2),
-    stock: [stock_on(-100, 1000)],
+    stock: StockHistory([stock_on(-100, 1000)]),
   }
 }
 

@@ -1,4 +1,4 @@
-import ./offers { Offer, StockLevel }
+import ./offers { Offer }
 import ./orders { Order }
 import ./samples { boxes, day, offer_at, stock_on }
 import ./shop { Shop, order_of }
@@ -8,7 +8,7 @@ fn briefly_restocked(packs: Int, placed_on: Int = 0) -> Shop {
   sold_out = StockLevel { at: day(2) + 1m, packs: 0 }
   offer = Offer {
     ..offer_at(800),
-    stock: [stock_on(0, 3), stock_on(2, 4), sold_out, stock_on(7, 9)],
+    stock: StockHistory([stock_on(0, 3), stock_on(2, 4), sold_out, stock_on(7, 9)]),
   }
 
   Shop.new([offer], Order { ..order_of([boxes("1", packs)]), placed_at: day(placed_on) })
@@ -32,4 +32,15 @@ test "a second claim finds a later restock" {
   _ = shop.ask()
   decision = shop.ask(on: 7)
   expect decision.refund_cents == 1000 and decision.best?.available_at == day(7)
+}
+
+type Packs = Int where 0 <= it <= 9
+
+test "a search finds the level that reading them all would" (daily: List<Packs>, packs: Packs) {
+  stock = StockHistory(List.filled_by(daily.size, today => stock_on(today, daily[today])))
+  expect stock.first_moment_with(packs, day(-1)) == daily.find_where(n => n >= packs).map(day)
+  for since in 0..daily.size {
+    wait = daily[since..].find_where(n => n >= packs)
+    expect stock.first_moment_with(packs, day(since)) == wait.map(days => day(since + days))
+  }
 }
