@@ -24,3 +24,14 @@ small = dict(region="north", groups=GROUPS[:1])
 run = run_for(dict(small, groups=GROUPS), claims=claims)
 check_speed("many groups", run, run_for(small, claims=claims))
 assert run.answers.count(b'"refund_cents":800,') == LINES
+
+# Nothing that can happen to a line copies any part of its buyer, or keeps a copy.
+everything = dict(
+    refunds=[dict(order="A", line=line["id"], cents=100, **extra)
+             for line in lines for extra in ({}, dict(packs=1))],
+    claims=[dict(claim, **extra) for claim in claims for extra in ({}, dict(return_packs=1), {})])
+usual = run_for(small, **everything)
+for field, value in dict(region="north" * 10_000, groups=GROUPS).items():
+    run = run_for({**small, field: value}, **everything)
+    check_speed(f"every kind of entry, with long {field}", run, usual)
+    assert run.answers == usual.answers
