@@ -99,7 +99,7 @@ pub fn refund_due(order: Order, offers: [Offer], now: Moment) -> Int {
 
 An offer's `stock` is indexed as it's built. Write `stock: StockHistory([StockLevel { at, packs }])`, and read the list back as `stock.levels`. In JSON it's a plain list.
 
-`settle_return(line, packs, now)` and `preview_return` do the same for a return, and `record_return(line, packs, cents)` records an earlier one. In `ledger.accounts`, a line's `purchase` stays as it was at the checkout, `refunded_cents` is all that it has been given back, and `kept` has its kept packs, their cost and R. `kept_purchase(line)` gives the purchase that a claim is now judged as.
+`settle_return(line, packs, now)` and `preview_return` do the same for a return, and `record_return(line, packs, cents)` records an earlier one. In `ledger.accounts`, a line's `purchase` stays as it was at the checkout, `refunded_cents` is all that it has been given back, and `kept` has its kept packs, their cost and R. `kept_purchase(line)` gives the purchase that a claim is now judged as. An order's purchases share their `buyer`, as a `Frozen<Buyer>`. Read its fields directly, or all of it as `buyer.value`.
 
 ## What's proved, and what's tested
 Proved of the library's `Ledger` and `History`, for every input:
@@ -128,7 +128,7 @@ Only tested:
 - The order of an offer's reasons, that none is repeated, and that one about its timing or its price is given when it has other reasons too.
 - Which error a refused order, history, or earlier refund or return gets.
 - The command and its JSON, including that it passes each refund, claim and return to the right line.
-- Speed. It decides 200,000 claims over 10,000 products with ten offers each in about a second, and a return and a claim on each of 100,000 alike lines in less. Long lists of exclusions are slow: with 20,000 excluded sellers, those 200,000 claims can take nearly two minutes. Each claim reads all of its product's offers, even old ones. Each line keeps its own copy of the order's id and buyer, and a return, or a claim after one, copies the buyer again.
+- Speed. It decides 200,000 claims over 10,000 products with ten offers each in about a second, and a return and a claim on each of 100,000 alike lines in less. Long lists of exclusions are slow: with 20,000 excluded sellers, those 200,000 claims can take nearly two minutes. Each claim reads all of its product's offers, even old ones. Each line keeps its own copy of the order's id.
 
 Whole answers are also compared with a slow model (src/model.tests), over runs of claims, returns and refunds on orders of up to four lines. Another test there spreads a purchase over several lines, and checks that only the odd cents change.
 

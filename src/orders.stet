@@ -44,7 +44,7 @@ pub table OrderError | message: Str {
 
 // One line of an order, with all that's needed to compare it with an offer.
 pub data Purchase {
-  buyer: Buyer,
+  buyer: Frozen<Buyer>,  // Shared by all of the order's lines.
   bought_at: Moment,
   product: Text,
   category: Text,
@@ -101,7 +101,7 @@ spec fn Order.units_fit(self) -> Bool {
 
 // Whether a purchase says just what the order does about one of its lines.
 pub spec fn Purchase.is_for(self, order: Order, line: Line) -> Bool {
-  @buyer == order.buyer
+  @buyer.value == order.buyer
     and @bought_at == order.placed_at
     and @product == line.product
     and @category == line.category
@@ -163,8 +163,9 @@ internal fn Order.purchases(self) -> List<Purchase> fails OrderError {
     joint_is_for(self, costs, at, joints[at])
   }
 
+  buyer = Frozen.of(@buyer)
   purchases = List.filled_by(@lines.size, at => Purchase {
-    buyer: @buyer,
+    buyer,
     bought_at: @placed_at,
     product: @lines[at].product,
     category: @lines[at].category,
