@@ -86,17 +86,20 @@ test "a decision on alike lines says what they have together" with scenarios {
 
 // Four boxes of tea at $10, which cost $8 from day 1. Each refund and claim is given by its fields
 // other than the order, the line and the time, and the policy by those other than its window.
-fn run_on_tea(refunds: [Str], claims: [Str], policy: Str = "") -> CommandResult {
+// `offer` has any further fields for the offer.
+fn run_on_tea(refunds: [Str], claims: [Str], policy: Str = "", offer: Str = "") -> CommandResult {
   tea = `{"order":"A","line":"1"`
   at = `,"at":"2027-01-06T00:00:00Z"`
   input = `{"policy":{"window_days":14`
     + policy
     + `},`
-    + `"orders":[{"id":"A","buyer":{"region":"north"},"placed_at":"2027-01-01T00:00:00Z","lines":`
+    + `"orders":[{"id":"A","buyer":{"region":"n"},"placed_at":"2027-01-01T00:00:00Z","lines":`
     + `[{"id":"1","product":"tea","category":"food","pack_size":1,"packs":4,"price_cents":1000}]}],`
-    + `"offers":[{"id":"sale","product":"tea","seller":"us","pack_size":1,"price_cents":800,`
+    + `"offers":[{"id":"sale","product":"tea","seller":"rival","pack_size":1,"price_cents":800,`
     + `"delivery":"free","starts_at":"2027-01-02T00:00:00Z",`
-    + `"stock":[{"at":"2027-01-01T00:00:00Z","packs":9}]}],"refunds":[`
+    + `"stock":[{"at":"2027-01-01T00:00:00Z","packs":9}]`
+    + offer
+    + `}],"refunds":[`
     + refunds.map(fields => "{tea}{fields}\}").join(",")
     + `],"claims":[`
     + claims.map(fields => "{tea}{at}{fields}\}").join(",")
@@ -113,7 +116,7 @@ test "returns and claims are answered in the order listed" with scenarios {
       `"returned":{"refund_cents":1000,"value_cents":1000,"kept_packs":3}}`,
       `"decision":{"refund_cents":600,"already_refunded_cents":0,"paid_cents":3000,`
         + `"cost":{"shelf_cents":3000,"coupon_cents":0,"delivery_cents":0},"kept_packs":3,`
-        + `"best":{"offer":"sale","seller":"us","available_at":"2027-01-02T00:00:00.000Z",`
+        + `"best":{"offer":"sale","seller":"rival","available_at":"2027-01-02T00:00:00.000Z",`
         + `"packs":3,"pack_size":1,"goods_cents":2400,"delivery_cents":0,"total_cents":2400},`
         + `"rejected":[]}}`,
       `"refused":"too_many_packs"}`,
@@ -163,6 +166,25 @@ test "a decision has bonus_cents only if the policy has a bonus" with scenarios 
       == without
         .replace(`"refund_cents":800`, "\"refund_cents\":{refund}")
         .replace(`"best"`, "\"bonus_cents\":{bonus},\"best\"")
+  })
+}
+
+test "names match exactly, in any order and however often they're listed" with scenarios {
+  (policy, offer, reason) = each(
+    ("", `,"regions":["s","n","n"]`, ""),
+    ("", `,"regions":["N"]`, "other_region"),
+    ("", `,"regions":[]`, "other_region"),
+    ("", `,"groups":[]`, "not_in_group"),
+    (`,"excluded_sellers":["rival","other","rival"]`, "", "excluded_seller"),
+    (`,"excluded_sellers":["Rival"]`, "", ""),
+  )
+  with_tool(() => {
+    output = run_on_tea([], [""], policy, offer).stdout
+    if reason == "" {
+      expect output.contains(`"refund_cents":800,`)
+    } else {
+      expect output.contains(`"refund_cents":0,`) and output.contains("\"reasons\":[\"{reason}\"]")
+    }
   })
 }
 
