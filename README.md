@@ -97,7 +97,14 @@ pub fn refund_due(order: Order, offers: [Offer], now: Moment) -> Int {
 ```
 `settle` records the refund in the ledger, and `preview` gives the same decision without recording it. Build a new `History` when the offers change.
 
-An offer's `stock` is indexed as it's built. Write `stock: StockHistory([StockLevel { at, packs }])`, and read the list back as `stock.levels`. In JSON it's a plain list.
+Stock and lists of names are indexed as they're built, so build a `Policy` once, and not for each claim.
+
+| Field | Write | Read the list back as |
+|-|-|-|
+| An offer's `stock` | `StockHistory([StockLevel { at, packs }])` | `stock.levels` |
+| `regions`, `groups`, `labels` and the four exclusions | `Names(["north", "south"])`, or `Names()` for an empty one | `regions.list`, or ask `regions.has(name)` |
+
+Neither can be edited in place, so build a new one. In JSON they're plain lists, and even `json.decode` takes only `[]`, and not `null`, for an empty one. A value that holds `Names`, such as a `Buyer`, can't be a Map's key.
 
 `settle_return(line, packs, now)` and `preview_return` do the same for a return, and `record_return(line, packs, cents)` records an earlier one. In `ledger.accounts`, a line's `purchase` stays as it was at the checkout, `refunded_cents` is all that it has been given back, and `kept` has its kept packs, their cost and R. `kept_purchase(line)` gives the purchase that a claim is now judged as. An order's purchases share their `buyer`, as a `Frozen<Buyer>`. Read its fields directly, or all of it as `buyer.value`.
 

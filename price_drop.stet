@@ -10,6 +10,7 @@ import ./src/eligibility
 import ./src/history
 import ./src/joint
 import ./src/ledger
+import ./src/names
 import ./src/offers
 import ./src/orders
 import ./src/policy
@@ -40,6 +41,7 @@ pub type StockLevel = stock.StockLevel
 pub type RepeatedOffer = history.RepeatedOffer
 
 pub type Policy = policy.Policy
+pub type Names = names.Names
 
 pub type Decision = ledger.Decision
 pub type Together = ledger.Together

@@ -32,10 +32,11 @@ pub spec fn counts(inquiry: Inquiry, offer: Offer) -> Bool {
 
 pub spec fn is_open(inquiry: Inquiry, offer: Offer) -> Bool {
   buyer = inquiry.purchase.buyer
-  not inquiry.policy.excluded_sellers.has(offer.seller)
-    and every label in offer.labels { not inquiry.policy.excluded_labels.has(label) }
-    and (offer.regions is not some(regions) or regions.has(buyer.region))
-    and (offer.groups is not some(groups) or any group in groups { buyer.groups.has(group) })
+  not inquiry.policy.excluded_sellers.list.has(offer.seller)
+    and every label in offer.labels.list { not inquiry.policy.excluded_labels.list.has(label) }
+    and (offer.regions is not some(regions) or regions.list.has(buyer.region))
+    and (offer.groups is not some(groups)
+      or any group in groups.list { buyer.groups.list.has(group) })
     and offer.min_packs <= packs_priced(inquiry, offer)
     and (offer.max_packs is not some(most) or packs_wanted(inquiry, offer) <= most)
 }
@@ -63,11 +64,11 @@ spec fn packs_wanted(inquiry: Inquiry, offer: Offer) -> Int {
 pub spec fn is_unmet_term(inquiry: Inquiry, offer: Offer, reason: Reason) -> Bool {
   Inquiry { policy, purchase, .. } = inquiry
   match reason {
-    :excluded_seller => policy.excluded_sellers.has(offer.seller)
-    :excluded_label => any label in offer.labels { policy.excluded_labels.has(label) }
-    :other_region => offer.regions is some(regions) and not regions.has(purchase.buyer.region)
+    :excluded_seller => policy.excluded_sellers.list.has(offer.seller)
+    :excluded_label => any label in offer.labels.list { policy.excluded_labels.list.has(label) }
+    :other_region => offer.regions is some(regions) and not regions.list.has(purchase.buyer.region)
     :not_in_group => offer.groups is some(groups)
-      and every group in groups { not purchase.buyer.groups.has(group) }
+      and every group in groups.list { not purchase.buyer.groups.list.has(group) }
     :below_minimum => packs_priced(inquiry, offer) < offer.min_packs
     :above_limit => offer.max_packs is some(most) and packs_wanted(inquiry, offer) > most
     else => false

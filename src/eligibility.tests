@@ -1,3 +1,4 @@
+import ./names { Names }
 import ./orders { Buyer, Order }
 import ./samples {
   day, mixed_order, purchase_of, sample_line, sample_offer, sample_order, sample_policy, stock_on,
@@ -15,17 +16,22 @@ fn judge(
 }
 
 test "the policy excludes sellers and labels" {
-  expect judge(Offer { ..sample_offer(), labels: ["new"] }) == []
-  expect judge(Offer { ..sample_offer(), labels: ["new", "clearance"] }) == [:excluded_label]
+  expect judge(Offer { ..sample_offer(), labels: Names(["new"]) }) == []
+  expect judge(Offer { ..sample_offer(), labels: Names(["new", "clearance"]) }) == [:excluded_label]
   expect judge(Offer { ..sample_offer(), seller: "bazaar" }) == [:excluded_seller]
 }
 
 test "an offer has to be open to the buyer" {
-  offer = Offer { ..sample_offer(), regions: ["south", "west"], groups: ["staff", "students"] }
-  student = Order { ..sample_order(), buyer: Buyer { region: "west", groups: ["students"] } }
+  offer = Offer {
+    ..sample_offer(),
+    regions: Names(["south", "west"]),
+    groups: Names(["staff", "students"]),
+  }
+
+  student = Order { ..sample_order(), buyer: Buyer { region: "west", groups: Names(["students"]) } }
   expect judge(offer, student) == []
   expect judge(offer) == [:other_region, :not_in_group]
-  expect judge(Offer { ..offer, regions: [], groups: [] }, student)
+  expect judge(Offer { ..offer, regions: Names([]), groups: Names([]) }, student)
     == [:other_region, :not_in_group]
 }
 

@@ -12,7 +12,7 @@ pub fn History.new(offers: [Offer]) -> History fails RepeatedOffer {
   // No offer is lost, or filed under another product.
   claim if succeeds {
     every product: Text {
-      result.offers_for(product) == offers.filter(offer => offer.product == product)
+      identical(result.offers_for(product), offers.filter(offer => offer.product == product))
     }
   }
 

@@ -125,7 +125,7 @@ pub fn Ledger.add_order(edit self, order: Order) fails OrderError {
     invariant remembers(old @accounts, @accounts)
     invariant every i in 0..at {
       @accounts.get(LineId { order: order.id, line: order.lines[i].id }) is some(account)
-        and account.purchase == to_file[i]
+        and identical(account.purchase, to_file[i])
         and is_new(account, order.lines[i])
     }
 
@@ -147,7 +147,7 @@ pub fn Ledger.add_order(edit self, order: Order) fails OrderError {
     proof one_more_part(old @accounts, before, @accounts, order.id, parts, at)
   }
 
-  prove filed_purchases(@accounts, order) == to_file
+  prove identical(filed_purchases(@accounts, order), to_file)
   proof filing_agrees(@returned, old @accounts, @accounts, order, to_file)
 }
 
@@ -383,8 +383,8 @@ spec fn refund_cap(accounts: Map<LineId, Account>, order: Order, line: Line) -> 
 spec fn Ledger.refusal(self, id: LineId, claimed_at: Moment, policy: Policy) -> Refusal? {
   account = @accounts.get(id) else return :unknown_line
   purchase = account.purchase
-  if policy.excluded_products.has(purchase.product) { return :excluded_goods }
-  if policy.excluded_categories.has(purchase.category) { return :excluded_goods }
+  if policy.excluded_products.list.has(purchase.product) { return :excluded_goods }
+  if policy.excluded_categories.list.has(purchase.category) { return :excluded_goods }
   if claimed_at < purchase.bought_at { return :before_purchase }
   if policy.is_too_late_to_claim(purchase, claimed_at) { return :too_late }
   if account.kept.packs == 0 { return :all_returned }

@@ -1,3 +1,4 @@
+import ./names { Names }
 import ./offers { Offer }
 import ./orders { Line }
 import ./samples { day, mixed_order, sample_line, sample_offer, sample_order, sample_policy }
@@ -115,7 +116,7 @@ test "each line has its own category's window and exclusions" {
   expect ledger.preview(mug, day(9), brief, history) fails Refusal.too_late
   expect ledger.preview(tea, day(9), brief, history).refund_cents == 400
 
-  no_food = Policy { ..sample_policy(), excluded_categories: ["food"] }
+  no_food = Policy { ..sample_policy(), excluded_categories: Names(["food"]) }
   expect ledger.preview(tea, day(2), no_food, history) fails Refusal.excluded_goods
   expect ledger.preview(mug, day(2), no_food, history).refund_cents == 300
 }
@@ -146,7 +147,7 @@ test "a preview shows what settling would do" {
 
 test "a claim outside the promise is refused" {
   var ledger = ledger_with()
-  no_food = Policy { ..sample_policy(), excluded_categories: ["food"] }
+  no_food = Policy { ..sample_policy(), excluded_categories: Names(["food"]) }
   expect ledger.settle(tea, day(2), no_food, falling_prices()) fails Refusal.excluded_goods
   expect ledger.refund_on(2, LineId { ..tea, order: "B" }) fails Refusal.unknown_line
   expect ledger.refund_on(-1) fails Refusal.before_purchase

@@ -5,6 +5,7 @@ import ./comparison { Comparison }
 import ./eligibility { Reason }
 import ./history { History }
 import ./ledger { Decision, Ledger, RefundError, Refusal, Together }
+import ./names { Names }
 import ./offers { Charge, Delivery, Offer }
 import ./orders { Buyer, Cost, Line, Order }
 import ./policy { Percent, Policy }
@@ -50,10 +51,10 @@ fn Draft.offer(self, id: Int) -> Offer {
     match condition {
       :other_product => offer.product = "jam"
       :excluded_seller => offer.seller = "bazaar"
-      :clearance => offer.labels = ["new", "clearance"]
-      :southern => offer.regions = ["south"]
-      :for_staff => offer.groups = ["staff"]
-      :for_students => offer.groups = ["staff", "students"]
+      :clearance => offer.labels = Names(["new", "clearance"])
+      :southern => offer.regions = Names(["south"])
+      :for_staff => offer.groups = Names(["staff"])
+      :for_students => offer.groups = Names(["staff", "students"])
       :at_least(packs) => offer = Offer { ..offer, min_packs: packs, max_packs: none }
       :at_most(packs) => offer = Offer { ..offer, min_packs: 1, max_packs: packs }
       :lasts(days) => offer.ends_at = day(@start + days)
@@ -102,7 +103,7 @@ fn Basket.order(self) -> Order {
   for at, item in @others { lines.push(item.line(at + 1)) }
   Order {
     ..sample_order(),
-    buyer: Buyer { region: "north", groups: ["students"] },
+    buyer: Buyer { region: "north", groups: Names(["students"]) },
     coupon_cents: min(@coupon_cents, lines.sum(model_value)),
     delivery_cents: @delivery_cents,
     lines,
@@ -250,9 +251,15 @@ fn Model.obstacles(self, offer: Offer, claim_day: Int) -> List<Reason> {
   packs = count_packs(offer, @order_units)
   var reasons = List<Reason>()
   if offer.seller == "bazaar" { reasons.push(:excluded_seller) }
-  if offer.labels.has("clearance") { reasons.push(:excluded_label) }
-  if offer.regions is some(regions) and not regions.has("north") { reasons.push(:other_region) }
-  if offer.groups is some(groups) and not groups.has("students") { reasons.push(:not_in_group) }
+  if offer.labels.list.has("clearance") { reasons.push(:excluded_label) }
+  if offer.regions is some(regions) and not regions.list.has("north") {
+    reasons.push(:other_region)
+  }
+
+  if offer.groups is some(groups) and not groups.list.has("students") {
+    reasons.push(:not_in_group)
+  }
+
   if @packs(offer) < offer.min_packs { reasons.push(:below_minimum) }
   if packs > (offer.max_packs else packs) { reasons.push(:above_limit) }
 
@@ -352,7 +359,7 @@ fn check_against_model(basket: Basket, drafts: [Draft], steps: [Step], bonus_per
     category_window_days: Map.of_pairs([("fresh", fresh_window_days)]),
     grace_days,
     bonus_percent,
-    excluded_categories: ["gift cards"],
+    excluded_categories: Names(["gift cards"]),
   }
 
   var ledger = Ledger.new(), tabs = List.filled_by(order.lines.size, at => Tab.new(order, at))

@@ -2,6 +2,7 @@
 import json { Json }
 import ./amounts { Cents, Quantity }
 import ./joint { JointPurchase }
+import ./names { Names }
 import ./orders { Buyer }
 import ./stock { StockHistory }
 
@@ -18,9 +19,9 @@ pub data Offer {
   stock: StockHistory,
   min_packs: Quantity = 1,
   max_packs: Quantity? = none,
-  regions: List<Text>? = none,  // If given, the buyer has to be in one of them.
-  groups: List<Text>? = none,   // If given, the buyer has to belong to one of them.
-  labels: List<Text> = [],      // For the policy to exclude by, such as "clearance".
+  regions: Names? = none,   // If given, the buyer has to be in one of them.
+  groups: Names? = none,    // If given, the buyer has to belong to one of them.
+  labels: Names = Names(),  // For the policy to exclude by, such as "clearance".
 }
   where ends_at is not some(end) or starts_at < end, "has to end after it starts",
     max_packs is not some(most) or min_packs <= most, "has a max_packs below its min_packs"
@@ -39,7 +40,7 @@ internal fn Offer.serves_region_of(self, buyer: Buyer) -> Bool {
 }
 
 internal fn Offer.admits_group_of(self, buyer: Buyer) -> Bool {
-  if @groups is some(groups) { groups.any(group => buyer.groups.has(group)) } else { true }
+  if @groups is some(groups) { groups.has_any(buyer.groups) } else { true }
 }
 
 // The fewest whole packs that hold this many units.

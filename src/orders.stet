@@ -7,10 +7,11 @@ import ./joint {
   JointPurchase, alike_shelf_cents, alike_sums, alike_to, alike_units, are_alike, joint_purchases,
   sum_covers_each, sums_fit, with_costs,
 }
+import ./names { Names }
 
 pub data Buyer {
   region: Text,
-  groups: List<Text> = [],  // What the buyer belonged to at the time, such as "students".
+  groups: Names = Names(),  // What the buyer belonged to at the time, such as "students".
 }
 
 pub data Line {
@@ -101,7 +102,7 @@ spec fn Order.units_fit(self) -> Bool {
 
 // Whether a purchase says just what the order does about one of its lines.
 pub spec fn Purchase.is_for(self, order: Order, line: Line) -> Bool {
-  @buyer.value == order.buyer
+  identical(@buyer.value, order.buyer)
     and @bought_at == order.placed_at
     and @product == line.product
     and @category == line.category

@@ -1,6 +1,7 @@
 // The store's promise: how long it lasts, what it adds, and what it leaves out.
 import json { Json }
 import ./amounts { Cents }
+import ./names { Names }
 import ./offers { Offer }
 import ./orders { Purchase }
 
@@ -14,10 +15,10 @@ pub data Policy {
   category_window_days: Map<Text, Days> = Map(),  // For categories that have their own window.
   grace_days: Days = 0,                           // How long after the window a claim may be made.
   bonus_percent: Percent = 0,                     // How much of the difference is refunded on top.
-  excluded_products: List<Text> = [],
-  excluded_categories: List<Text> = [],
-  excluded_sellers: List<Text> = [],
-  excluded_labels: List<Text> = [],
+  excluded_products: Names = Names(),
+  excluded_categories: Names = Names(),
+  excluded_sellers: Names = Names(),
+  excluded_labels: Names = Names(),
 }
 
 Policy is Json
@@ -83,5 +84,5 @@ internal fn Policy.excludes_seller(self, offer: Offer) -> Bool {
 }
 
 internal fn Policy.excludes_label(self, offer: Offer) -> Bool {
-  offer.labels.any(label => @excluded_labels.has(label))
+  @excluded_labels.has_any(offer.labels)
 }

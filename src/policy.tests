@@ -24,7 +24,12 @@ test "a huge window never closes" {
 }
 
 test "goods are excluded by product or by category" {
-  policy = Policy { window_days: 14, excluded_products: ["jam"], excluded_categories: ["toys"] }
+  policy = Policy {
+    window_days: 14,
+    excluded_products: Names(["jam"]),
+    excluded_categories: Names(["toys"]),
+  }
+
   purchase = purchase_of(sample_order())
   expect not policy.excludes_goods(purchase)
   expect policy.excludes_goods(Purchase { ..purchase, product: "jam" })

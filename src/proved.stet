@@ -7,7 +7,7 @@ import ./comparison { Comparison, is_best }
 import ./eligibility { Inquiry, counts }
 import ./history { History }
 import ./joint { alike_shelf_cents, alike_units }
-import ./ledger { Ledger, joint_drop, remembers, share_due }
+import ./ledger { Decision, Ledger, joint_drop, remembers, share_due }
 import ./offers { Offer }
 import ./orders { Line, Order, Purchase }
 import ./policy { Percent, Policy }
@@ -462,18 +462,13 @@ pub fn no_refund_on_kept_packs_without_a_drop(
     total_in(kept, :delivery_cents) <= total_in(bought, :delivery_cents) <= order.delivery_cents
   }
 
-  refund_cents = ledger.settle(id, claimed_at, policy, history).refund_cents
+  Decision { refund_cents, best, .. } = ledger.settle(id, claimed_at, policy, history)
   spec purchase = kept_before else bought
   prove ledger.kept_purchase(id) == purchase
   spec inquiry = Inquiry { policy, purchase, claimed_at }
-  spec same_product = history.offers_for(line.product)
-  prove every offer in same_product { offer.product == line.product and offers.has(offer) }
-  prove every offer in same_product {
-    if counts(inquiry, offer)
-        and refund_cents <= with_bonus(
-          policy,
-          purchase.joint.cost.paid_cents() - offer.total_cents(purchase.joint),
-        ) {
+  proof drop_has_an_offer(inquiry, offers, history.offers_for(line.product), best, refund_cents)
+  prove every offer in offers {
+    if covers_refund(inquiry, offer, refund_cents) {
       was_on_offer(offer, order, line, claimed_at)
         and (offer.has_lower_unit_price(purchase.joint)
           or refund_cents <= with_bonus(policy, order.delivery_cents))
@@ -516,4 +511,26 @@ proof fn saving_needs_a_drop(order: Order, line: Line, purchase: Purchase, offer
   require order.is_valid(), order.lines.has(line), purchase.is_for(order, line)
   claim is_drop(offer, order, line)
     or purchase.joint.cost.paid_cents() - offer.total_cents(purchase.joint) <= order.delivery_cents
+}
+
+// Whether the offer counts for this purchase, and its saving with the bonus is at least that much.
+spec fn covers_refund(inquiry: Inquiry, offer: Offer, cents: Int) -> Bool {
+  joint = inquiry.purchase.joint
+  offer.product == inquiry.purchase.product
+    and counts(inquiry, offer)
+    and cents <= with_bonus(inquiry.policy, joint.cost.paid_cents() - offer.total_cents(joint))
+}
+
+proof fn drop_has_an_offer(
+  inquiry: Inquiry,
+  offers: [Offer],
+  found: [Offer],
+  best: Comparison?,
+  cents: Int,
+) {
+  require identical(found, offers.filter(offer => offer.product == inquiry.purchase.product))
+  require is_best(inquiry, found, best), cents <= joint_drop(inquiry.purchase, best, inquiry.policy)
+  claim if cents > 0 {
+    any offer in offers { covers_refund(inquiry, offer, cents) }
+  }
 }

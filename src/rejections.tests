@@ -1,4 +1,5 @@
 import ./comparison { best_comparison }
+import ./names { Names }
 import ./offers { Charge }
 import ./orders { Order }
 import ./samples { day, purchase_of, sample_offer, sample_order, sample_policy }
@@ -36,7 +37,7 @@ test "the runner-up is explained, but not the winner or an offer that never look
 }
 
 test "free delivery alone makes an offer look cheaper" {
-  offer = Offer { ..sample_offer(), price_cents: 1000, regions: ["south"] }
+  offer = Offer { ..sample_offer(), price_cents: 1000, regions: Names(["south"]) }
   expect rejected([offer], Order { ..sample_order(), delivery_cents: 1 })
     == [Rejection { offer: "sale", total_cents: 2000, reasons: [:other_region] }]
 }

@@ -1,6 +1,7 @@
 // Returns, and the claims that come before and after them.
 import ./accounts { LineId, Return }
 import ./ledger { Decision, RefundError, Refusal, Together }
+import ./names { Names }
 import ./offers { Offer }
 import ./orders { Cost, Line, Order }
 import ./rejections { Rejection }
@@ -114,7 +115,7 @@ test "stock has to cover the kept packs of the order's product, whatever else co
 
 test "a return is refused only for its line, its date or its packs" {
   var shop = Shop.new()
-  shop.policy.excluded_products = ["tea"]
+  shop.policy.excluded_products = Names(["tea"])
   expect shop.send_back(5, "2", on: -1) fails Refusal.unknown_line
   expect shop.send_back(5, on: -1) fails Refusal.before_purchase
   expect shop.send_back(1, on: 40).refund_cents == 1000

@@ -1,4 +1,5 @@
 // Ordinary values for tests to vary.
+import ./names { Names }
 import ./offers { Offer }
 import ./orders { Buyer, Line, Order, Purchase }
 import ./policy { Policy }
@@ -62,7 +63,7 @@ pub fn sample_policy() -> Policy {
   Policy {
     window_days: 14,
     grace_days: 7,
-    excluded_sellers: ["bazaar"],
-    excluded_labels: ["clearance"],
+    excluded_sellers: Names(["bazaar"]),
+    excluded_labels: Names(["clearance"]),
   }
 }

@@ -12,7 +12,7 @@ stet add "$library" shop/price_drop
 sed -n '/^```stet$/,/^```$/p' "$library/README.md" | grep -v '^```' > src/example.stet
 cat > src/main.stet <<'END'
 import json
-import shop/price_drop { Buyer, Charge, Line, Offer, Order, StockHistory, StockLevel }
+import shop/price_drop { Buyer, Charge, Line, Names, Offer, Order, StockHistory, StockLevel }
 import ./example
 
 fn main() {
@@ -27,6 +27,7 @@ fn main() {
     price_cents: 700,
     delivery: :charged(Charge { cents: 100 }),
     starts_at: now,
+    regions: Names(["south", "north"]),
     stock: StockHistory([StockLevel { at: now, packs: 2 }]),
   }
 
