@@ -103,7 +103,7 @@ spec fn is_judged_alike(earlier: Ledger, later: Ledger, id: LineId) -> Bool {
     and later.accounts.get(id) is some(now)
     and now.is_same_line(was)
     and now.kept.refunded_cents >= was.kept.refunded_cents
-    and later.kept_purchase(id) == earlier.kept_purchase(id)
+    and identical(later.kept_purchase(id), earlier.kept_purchase(id))
 }
 
 // Applies all the events, apart from returns of the product on this line's order.

@@ -134,7 +134,7 @@ pub spec fn is_kept_purchase(
   id: LineId,
 ) -> Bool {
   account = accounts.get(id) else return false
-  purchase.buyer == account.purchase.buyer
+  identical(purchase.buyer, account.purchase.buyer)
     and purchase.bought_at == account.purchase.bought_at
     and purchase.product == account.purchase.product
     and purchase.category == account.purchase.category
