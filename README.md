@@ -38,6 +38,8 @@ After a return, **only kept packs count** in a claim: in its own figures, its jo
 
 An **earlier return** is given with what was really paid for it. P and R change as above, and any cents beyond what was due are added to R. A shortfall, such as a restocking fee, is never paid later. A refund without packs is only money: it's added to R, and its packs still count. R stops at P.
 
+**If you give a fee back, raise the earlier return's own entry, and don't list a new refund.** A refund without `packs` can't be told from goodwill, so it's taken off what the kept packs get later, with no warning. Say that one of four boxes at 1000 came back for 800, after a restocking fee of 200 that you later gave back. If `refunds` has the return for 800 and then 200, returning the other three pays 2800, and the buyer gets 3800 of their 4000. If it has just the return, for 1000, that pays 3000. A `Ledger` can't amend a return, so build it again with the raised amount.
+
 ## The command
 
     stet build src/price-drop/main.stet -o tmp/price-drop

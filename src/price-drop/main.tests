@@ -136,6 +136,18 @@ test "earlier refunds and returns are applied in the order listed" with scenario
   })
 }
 
+test "a fee that's given back is only money, unless it's added to its return" with scenarios {
+  (refunds, for_claim, for_return): (List<Str>, Int, Int) = each(
+    ([`,"cents":800,"packs":1`, `,"cents":200`], 400, 2800),
+    ([`,"cents":1000,"packs":1`], 600, 3000),
+  )
+  with_tool(() => {
+    expect run_on_tea(refunds, [""]).stdout.contains("\"refund_cents\":{for_claim},")
+    expect run_on_tea(refunds, [`,"return_packs":3`]).stdout
+      .contains("\"refund_cents\":{for_return},")
+  })
+}
+
 test "a return that makes no sense is bad input" with scenarios {
   with_tool(() => {
     on_tea = "refund on order A, line 1:"
