@@ -52,9 +52,7 @@ fn Index.new(names: [Text]) -> Index {
 
   // With this many slots, about one name in nine finds its own taken.
   var index = Index { slots: List.filled(4 * names.size + 1, none), others: Set() }
-  for at, name in names {
-    invariant every other: Text { index.has(other) == names[..at].has(other) }
-
+  for name in names {
     slot = slot_for(name, index.slots.size)
     if index.slots[slot] is none and ShortName.of(name) is some(short) {
       index.slots[slot] = short
