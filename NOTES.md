@@ -1,7 +1,7 @@
 # Notes
 
 ## Open questions
-- **Should a bonus ever take a line's refunds above what was paid for it?** The ticket's formula can: a box bought at 1000 and offered at 50 has a difference of 950, and 10% on top makes 1045. SPEC.md says that refunds never exceed the cents paid (rule 4), so the bonus is cut to 50 there, and the claim pays 1000. The store's advertisement may need "up to what you paid".
+None.
 
 ## Rules that must always hold
 The drop is the difference plus its bonus, here and below.

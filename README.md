@@ -118,7 +118,7 @@ Proved of the library's `Ledger` and `History`, for every input:
 - **Returns.** A return's value and refund, what the kept packs cost and the refunds on them are exactly as under Returns above, for earlier returns and refunds too. No claim or return pays an earlier shortfall. An earlier return is accepted exactly if its line is known, its packs are still kept and it stays within the cap.
 - **One run or several.** Recording a run's payouts and returns in order is always accepted, and leaves the very same ledger as the run did.
 - **Refusals.** A claim is refused exactly if its line is unknown, its goods are excluded, it comes before the purchase or after the window and the grace days, or nothing is kept. A return is refused exactly if its line is unknown, it comes before the purchase, or it has more packs than are kept. The first of those is the one named. A window is as long as the policy says for the line's category, up to about 36,000 years.
-- **An offer counts** exactly if it's for the line's product, open to the buyer and not excluded, and was advertised and in stock at some moment in the window, up to the claim. The joint purchase has to reach its minimum. Its limit and its stock have to cover all that's kept of the product on the order, even on lines that aren't alike.
+- **An offer counts** exactly if it's for the line's product, open to the buyer and not excluded, and was advertised and in stock at some moment in the window, up to the claim. The joint purchase has to reach its minimum. Its limit and its stock have to cover all that's kept of the product on the order, even on lines that aren't alike. This goes by the stock levels and names that were given, however brief a level or long a list, so their indexes change no answer.
 - **The best offer** is the cheapest that counts, and a tie goes to the first. There is one exactly if an offer that counts beats what was paid for the joint purchase. Its total is the whole packs that cover the joint purchase, plus its delivery for those packs.
 - **The refund** is exactly the line's share of the joint drop, rounded down, less the earlier refunds on its kept packs, or 0. If no offer's price per unit is below the joint purchase's average shelf price, a refund is never more than the order's delivery charge and the bonus on that.
 - **Claiming again.** The same claim, with the same time, pays nothing the second time. Claiming early and again before it's too late pays as much in all as waiting, if the line gets no other refund in between. Both rules need the offers and the policy to stay the same.
@@ -137,8 +137,20 @@ Only tested:
 - The order of an offer's reasons, that none is repeated, and that one about its timing or its price is given when it has other reasons too.
 - Which error a refused order, history, or earlier refund or return gets.
 - The command and its JSON, including that it passes each refund, claim and return to the right line.
-- Speed. It decides 200,000 claims over 10,000 products with ten offers each in about a second, and a return and a claim on each of 100,000 alike lines in less. Long lists of exclusions are slow: with 20,000 excluded sellers, those 200,000 claims can take nearly two minutes. Each claim reads all of its product's offers, even old ones. Each line keeps its own copy of the order's id.
+- Speed, as described below.
 
 Whole answers are also compared with a slow model (src/model.tests), over runs of claims, returns and refunds on orders of up to four lines. Another test there spreads a purchase over several lines, and checks that only the odd cents change.
 
 Numbers' ranges, an offer's dates and limits, and the order of its stock levels are checked at run time. Bad JSON is refused, and building such a value in code panics.
+
+## Speed
+It decides 200,000 claims over 10,000 products with ten offers each in about a second, and a return and a claim on each of 100,000 alike lines in less. Each of these takes at most about twice as long as a short list does:
+- a stock level for every minute of the window, on each of a product's ten offers
+- 30,000 postal codes as the regions or groups of each of those offers
+- 20,000 excluded sellers, labels or categories, or 100,000 excluded products
+- a buyer in 1,000 groups, on an order of 20,000 lines, which also takes about the same memory
+
+Beyond the time and memory to read the input, these costs remain:
+- Each claim reads all of its product's offers, even old ones.
+- To compare an offer's groups with the buyer's, or its labels with the excluded ones, a claim reads the shorter list. So it's slow if both are long: with every buyer in 100 groups that none of the offers' 30,000 match, 200,000 claims take about ten seconds.
+- Each line keeps its own copy of the order's id.

@@ -1,4 +1,5 @@
 # Reviews
+Bugs 1 to 3 and gap 22 have since been mended. The owner has kept today's answers to the other gaps.
 
 ## 2027-01-08, after the bonus (80c82c9)
 No wrong amount, panic or lost refund was found. There's one bug, of speed.
