@@ -3,25 +3,18 @@ import ./accounts { Return }
 import ./ledger { Decision, Together }
 import ./offers { Offer }
 import ./orders { Line, Order }
-import ./samples { boxes, day, offer_at }
-import ./shop { Shop, line_id, order_of }
+import ./policy { Policy }
+import ./samples { boxes, day, offer_at, order_of }
+import ./shop { Shop, line_id }
 
-fn shop_with(
-  offers: [Offer] = [offer_at(800)],
-  order: Order = order_of([boxes("1", 4)]),
-  bonus_percent: Int = 10,
-) -> Shop {
-  var shop = Shop.new(offers, order)
-  shop.policy.bonus_percent = bonus_percent
-  shop
-}
+fn bonus_of(bonus_percent: Int) -> Policy { Policy { window_days: 14, bonus_percent } }
 
 fn refund_and_bonus(decision: Decision) -> (Int, Int?) {
   (decision.refund_cents, decision.bonus_cents)
 }
 
 test "a claim pays the difference and its bonus, once" {
-  var shop = shop_with()
+  var shop = Shop.new(policy: bonus_of(10))
   first = shop.ask()
   expect refund_and_bonus(first) == (880, 80) and first.best?.total_cents == 3200
   again = shop.ask()
@@ -29,19 +22,20 @@ test "a claim pays the difference and its bonus, once" {
 }
 
 test "with no bonus in the policy, a decision shows none" {
-  var shop = each(Shop.new(), shop_with(bonus_percent: 0))
+  var shop = each(Shop.new(), Shop.new(policy: bonus_of(0)))
   expect refund_and_bonus(shop.ask()) == (800, none)
 }
 
 test "a further drop pays the further bonus" {
-  var shop = shop_with([offer_at(800), Offer { ..offer_at(700), id: "later", starts_at: day(6) }])
+  later = Offer { ..offer_at(700), id: "later", starts_at: day(6) }
+  var shop = Shop.new([offer_at(800), later], policy: bonus_of(10))
   expect shop.ask().refund_cents == 880
   expect refund_and_bonus(shop.ask(on: 7)) == (440, 120)
 }
 
 test "the bonus is rounded down, and there's none without a difference" {
   (price, refund, bonus) = each((981, 20, 1), (991, 9, 0), (1000, 0, 0))
-  var shop = shop_with([offer_at(price)], order_of([boxes("1")]))
+  var shop = Shop.new([offer_at(price)], order_of([boxes("1")]), bonus_of(10))
   decision = shop.ask()
   expect refund_and_bonus(decision) == (refund, bonus)
   expect (decision.best is none) == (price == 1000)
@@ -49,7 +43,7 @@ test "the bonus is rounded down, and there's none without a difference" {
 
 test "alike lines share one bonus" {
   order = order_of([boxes("1"), boxes("2"), boxes("3")])
-  var shop = shop_with([offer_at(2000, pack_size: 3)], order)
+  var shop = Shop.new([offer_at(2000, pack_size: 3)], order, bonus_of(10))
   for line in order.lines {
     decision = shop.ask(line.id)
     expect refund_and_bonus(decision) == (366, 100)
@@ -60,13 +54,13 @@ test "alike lines share one bonus" {
 test "a saving on delivery earns the bonus too, and earlier refunds don't change it" {
   (price, refunded, refund, bonus) = each((800, 250, 1180, 130), (1000, 0, 550, 50))
   order = Order { ..order_of([boxes("1", 4)]), delivery_cents: 500 }
-  var shop = shop_with([offer_at(price)], order)
+  var shop = Shop.new([offer_at(price)], order, bonus_of(10))
   shop.ledger.record_refund(line_id("1"), refunded)
   expect refund_and_bonus(shop.ask()) == (refund, bonus)
 }
 
 test "a return doesn't pay a bonus again" {
-  var shop = shop_with()
+  var shop = Shop.new(policy: bonus_of(10))
   expect shop.ask().refund_cents == 880
   expect shop.send_back(1) == Return { refund_cents: 780, value_cents: 1000, kept_packs: 3 }
   decision = shop.ask()
@@ -74,18 +68,18 @@ test "a return doesn't pay a bonus again" {
 }
 
 test "a claim after a return earns the bonus on the kept packs" {
-  var shop = shop_with()
+  var shop = Shop.new(policy: bonus_of(10))
   expect shop.send_back(1).refund_cents == 1000
   expect shop.ask().refund_cents == 660
 }
 
 test "the largest bonus doubles the difference" {
-  var shop = shop_with(bonus_percent: 100)
+  var shop = Shop.new(policy: bonus_of(100))
   expect refund_and_bonus(shop.ask()) == (1600, 800)
 }
 
 test "a raised bonus pays the extra, and a lowered one takes nothing back" {
-  var shop = shop_with()
+  var shop = Shop.new(policy: bonus_of(10))
   for (percent, refund, bonus) in [(10, 880, 80), (25, 120, 200), (5, 0, 40)] {
     shop.policy.bonus_percent = percent
     expect refund_and_bonus(shop.ask()) == (refund, bonus)
@@ -94,7 +88,7 @@ test "a raised bonus pays the extra, and a lowered one takes nothing back" {
 
 test "the bonus stops at what was paid" {
   (price, refund, bonus) = each((91, 999, 90), (90, 1000, 90), (50, 1000, 50), (0, 1000, 0))
-  var shop = shop_with([offer_at(price)], order_of([boxes("1")]))
+  var shop = Shop.new([offer_at(price)], order_of([boxes("1")]), bonus_of(10))
   expect refund_and_bonus(shop.ask()) == (refund, bonus)
   expect refund_and_bonus(shop.ask()) == (0, bonus)
   expect shop.send_back(1).refund_cents == 1000 - refund
@@ -102,7 +96,7 @@ test "the bonus stops at what was paid" {
 
 test "a bonus that's cut gives each alike line just what it cost, after its coupon" {
   order = order_of([boxes("1", 2), Line { ..boxes("2"), coupon_cents: 300 }])
-  var shop = shop_with([offer_at(200)], order, bonus_percent: 100)
+  var shop = Shop.new([offer_at(200)], order, bonus_of(100))
   shop.ledger.record_refund(line_id("1"), 150)
   expect refund_and_bonus(shop.ask("1")) == (1850, 600)
   second = shop.ask("2")
@@ -111,7 +105,7 @@ test "a bonus that's cut gives each alike line just what it cost, after its coup
 }
 
 test "a bonus never makes up a restocking fee" {
-  var shop = shop_with([offer_at(100)], bonus_percent: 100)
+  var shop = Shop.new([offer_at(100)], policy: bonus_of(100))
   shop.ledger.record_return(line_id("1"), 1, 900)
   expect refund_and_bonus(shop.ask()) == (3000, 300)
 }
@@ -120,6 +114,6 @@ test "the largest bonuses are exact" {
   e18 = 1_000_000_000_000_000_000
   (percent, price, refund, bonus) = each((50, 5, 6, 2), (100, 1, 9, 1))
   order = order_of([Line { ..boxes("1"), price_cents: 9 * e18 }])
-  var shop = shop_with([offer_at(price * e18)], order, percent)
+  var shop = Shop.new([offer_at(price * e18)], order, bonus_of(percent))
   expect refund_and_bonus(shop.ask()) == (refund * e18, bonus * e18)
 }

@@ -1,10 +1,8 @@
-import ./samples { sample_line, sample_order }
+import ./samples { order_of, sample_line, sample_order }
 
 fn paid(order: Order) -> List<Int> {
   order.purchases().map(purchase => purchase.cost.paid_cents())
 }
-
-fn order_of(take lines: List<Line>) -> Order { Order { ..sample_order(), lines } }
 
 test "an order's coupon and delivery are shared by value, after each line's own coupon" {
   order = order_of([sample_line(), Line { ..sample_line(), coupon_cents: 1000 }])

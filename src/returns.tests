@@ -5,8 +5,8 @@ import ./names { Names }
 import ./offers { Offer }
 import ./orders { Cost, Line, Order }
 import ./rejections { Rejection }
-import ./samples { boxes, day, offer_at, stock_on }
-import ./shop { Shop, line_id, order_of }
+import ./samples { boxes, day, offer_at, order_of, stock_on }
+import ./shop { Shop, line_id }
 import ./stock { StockHistory }
 
 // What's due, what was refunded before, and what was paid.

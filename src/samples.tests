@@ -20,6 +20,8 @@ pub fn sample_order() -> Order {
   Order { id: "A", buyer: Buyer { region: "north" }, placed_at: day(0), lines: [sample_line()] }
 }
 
+pub fn order_of(take lines: List<Line>) -> Order { Order { ..sample_order(), lines } }
+
 // The sample's tea, a $15 mug, and 20 more units of tea in one $25 box.
 pub fn mixed_order() -> Order {
   mug = Line {
@@ -32,7 +34,7 @@ pub fn mixed_order() -> Order {
   }
 
   large_box = Line { ..sample_line(), id: "3", pack_size: 20, packs: 1, price_cents: 2500 }
-  Order { ..sample_order(), lines: [sample_line(), mug, large_box] }
+  order_of([sample_line(), mug, large_box])
 }
 
 pub fn purchase_of(order: Order) -> Purchase { order.purchases()[0] }

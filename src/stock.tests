@@ -1,7 +1,7 @@
 import ./offers { Offer }
 import ./orders { Order }
-import ./samples { boxes, day, offer_at, stock_on }
-import ./shop { Shop, order_of }
+import ./samples { boxes, day, offer_at, order_of, stock_on }
+import ./shop { Shop }
 
 // The offer has 3 packs from day 0, 4 for the first minute of day 2, and 9 from day 7.
 fn briefly_restocked(packs: Int, placed_on: Int = 0) -> Shop {
