@@ -1,4 +1,5 @@
 // These tests run the real main on a simulated machine.
+import json
 import server/scenarios { CommandResult, run_command, start_command }
 
 const example: [u8] = embed "../../examples/coffee.json"
@@ -84,33 +85,51 @@ test "a decision on alike lines says what they have together" with scenarios {
   with_tool(() => { expect run_with(mugs, more_pods).stdout.contains(expected) })
 }
 
-// Four boxes of tea at $10, which cost $8 from day 1. Each refund and claim is given by its fields
-// other than the order, the line and the time, and the policy by those other than its window.
-// `offer` has any further fields for the offer.
-fn run_on_tea(refunds: [Str], claims: [Str], policy: Str = "", offer: Str = "") -> CommandResult {
-  tea = `{"order":"A","line":"1"`
-  at = `,"at":"2027-01-06T00:00:00Z"`
-  input = `{"policy":{"window_days":14`
-    + policy
-    + `},`
-    + `"orders":[{"id":"A","buyer":{"region":"n"},"placed_at":"2027-01-01T00:00:00Z","lines":`
-    + `[{"id":"1","product":"tea","category":"food","pack_size":1,"packs":4,"price_cents":1000}]}],`
-    + `"offers":[{"id":"sale","product":"tea","seller":"rival","pack_size":1,"price_cents":800,`
-    + `"delivery":"free","starts_at":"2027-01-02T00:00:00Z",`
-    + `"stock":[{"at":"2027-01-01T00:00:00Z","packs":9}]`
-    + offer
-    + `}],"refunds":[`
-    + refunds.map(fields => "{tea}{fields}\}").join(",")
-    + `],"claims":[`
-    + claims.map(fields => "{tea}{at}{fields}\}").join(",")
-    + `]}`
-  run_command("", input: input)
+// Four boxes of tea at $10, which cost $8 from day 1.
+const tea_batch = `{"policy":{"window_days":14},`
+  + `"orders":[{"id":"A","buyer":{"region":"n"},"placed_at":"2027-01-01T00:00:00Z","lines":`
+  + `[{"id":"1","product":"tea","category":"food","pack_size":1,"packs":4,"price_cents":1000}]}],`
+  + `"offers":[{"id":"sale","product":"tea","seller":"rival","pack_size":1,"price_cents":800,`
+  + `"delivery":"free","starts_at":"2027-01-02T00:00:00Z",`
+  + `"stock":[{"at":"2027-01-01T00:00:00Z","packs":9}]}]}`
+
+const day_5 = "2027-01-06T00:00:00Z"
+
+// An entry of `claims` or `refunds` for the tea, with the fields that the command reads.
+data Entry is json.Json {
+  order: Text = "A",
+  line: Text = "1",
+  at: Text? = none,
+  return_packs: Int? = none,
+  cents: Int? = none,
+  packs: Int? = none,
+}
+
+fn a_claim(at: Str = day_5) -> Entry { Entry { at } }
+fn a_return(packs: Int) -> Entry { Entry { at: day_5, return_packs: packs } }
+fn earlier_refund(cents: Int) -> Entry { Entry { cents } }
+fn earlier_return(packs: Int, cents: Int) -> Entry { Entry { packs, cents } }
+
+// Each of `fields` is a path in the batch, such as "offers.0.regions", and the JSON to put there.
+fn run_on_tea(
+  refunds: [Entry] = [],
+  claims: [Entry] = [a_claim()],
+  fields: [(Str, Str)] = [],
+) -> CommandResult {
+  var input = json.parse(tea_batch).tree()
+  _ = input.put("refunds", json.parse(json.encode(copy refunds)).tree())
+  _ = input.put("claims", json.parse(json.encode(copy claims)).tree())
+  for (path, value) in fields {
+    expect input.put_at(path.split('.').list(), json.parse(value).tree())
+  }
+
+  run_command("", input: input.json())
 }
 
 test "returns and claims are answered in the order listed" with scenarios {
   with_tool(() => {
-    three = `,"return_packs":3`
-    output = run_on_tea([], [`,"return_packs":1`, "", `,"return_packs":4`, three, ""]).stdout
+    claims = [a_return(packs: 1), a_claim(), a_return(packs: 4), a_return(packs: 3), a_claim()]
+    output = run_on_tea(claims: claims).stdout
     start = `{"order":"A","line":"1","at":"2027-01-06T00:00:00.000Z",`
     expect output.lines().map(answer => answer.trim_prefix(start)) == [
       `"returned":{"refund_cents":1000,"value_cents":1000,"kept_packs":3}}`,
@@ -127,23 +146,23 @@ test "returns and claims are answered in the order listed" with scenarios {
 }
 
 test "earlier refunds and returns are applied in the order listed" with scenarios {
-  (money, box) = (`,"cents":400`, `,"cents":900,"packs":1`)
+  (money, box) = (earlier_refund(cents: 400), earlier_return(packs: 1, cents: 900))
   with_tool(() => {
-    expect run_on_tea([money, box], [""]).stdout.contains(`"already_refunded_cents":300,`)
-    expect run_on_tea([box, money], [""]).stdout.contains(`"already_refunded_cents":400,`)
-    expect run_on_tea([`,"cents":3900,"packs":4`, `,"cents":100`], [""]).stdout
-      .contains(`"refused":"all_returned"`)
+    expect run_on_tea(refunds: [money, box]).stdout.contains(`"already_refunded_cents":300,`)
+    expect run_on_tea(refunds: [box, money]).stdout.contains(`"already_refunded_cents":400,`)
+    all_back = [earlier_return(packs: 4, cents: 3900), earlier_refund(cents: 100)]
+    expect run_on_tea(refunds: all_back).stdout.contains(`"refused":"all_returned"`)
   })
 }
 
 test "a fee that's given back is only money, unless it's added to its return" with scenarios {
-  (refunds, for_claim, for_return): (List<Str>, Int, Int) = each(
-    ([`,"cents":800,"packs":1`, `,"cents":200`], 400, 2800),
-    ([`,"cents":1000,"packs":1`], 600, 3000),
+  (refunds, for_claim, for_return): (List<Entry>, Int, Int) = each(
+    ([earlier_return(packs: 1, cents: 800), earlier_refund(cents: 200)], 400, 2800),
+    ([earlier_return(packs: 1, cents: 1000)], 600, 3000),
   )
   with_tool(() => {
-    expect run_on_tea(refunds, [""]).stdout.contains("\"refund_cents\":{for_claim},")
-    expect run_on_tea(refunds, [`,"return_packs":3`]).stdout
+    expect run_on_tea(refunds).stdout.contains("\"refund_cents\":{for_claim},")
+    expect run_on_tea(refunds, claims: [a_return(packs: 3)]).stdout
       .contains("\"refund_cents\":{for_return},")
   })
 }
@@ -152,14 +171,20 @@ test "a return that makes no sense is bad input" with scenarios {
   with_tool(() => {
     on_tea = "refund on order A, line 1:"
     (outcome, message) = each(
-      (run_on_tea([], ["", `,"return_packs":0`]), `"claims[1].return_packs": must be at least 1`),
-      (run_on_tea([`,"cents":0,"packs":0`], [""]), `"refunds[0].packs": must be at least 1`),
       (
-        run_on_tea([`,"cents":0,"packs":5`], [""]),
+        run_on_tea(claims: [a_claim(), a_return(packs: 0)]),
+        `"claims[1].return_packs": must be at least 1`,
+      ),
+      (
+        run_on_tea(refunds: [earlier_return(packs: 0, cents: 0)]),
+        `"refunds[0].packs": must be at least 1`,
+      ),
+      (
+        run_on_tea(refunds: [earlier_return(packs: 5, cents: 0)]),
         "{on_tea} it returns more packs than are still kept",
       ),
       (
-        run_on_tea([`,"cents":3900,"packs":4`, `,"cents":101`], [""]),
+        run_on_tea(refunds: [earlier_return(packs: 4, cents: 3900), earlier_refund(cents: 101)]),
         "{on_tea} the line's refunds would exceed what was paid for it",
       ),
     )
@@ -169,12 +194,12 @@ test "a return that makes no sense is bad input" with scenarios {
 
 test "a decision has bonus_cents only if the policy has a bonus" with scenarios {
   with_tool(() => {
-    without = run_on_tea([], [""]).stdout
+    without = run_on_tea().stdout
     expect without.contains(`"refund_cents":800,`) and not without.contains("bonus")
-    expect run_on_tea([], [""], `,"bonus_percent":0`).stdout == without
+    expect run_on_tea(fields: [("policy.bonus_percent", "0")]).stdout == without
 
     (percent, refund, bonus) = each((10, 880, 80), (100, 1600, 800))
-    expect run_on_tea([], [""], ",\"bonus_percent\":{percent}").stdout
+    expect run_on_tea(fields: [("policy.bonus_percent", "{percent}")]).stdout
       == without
         .replace(`"refund_cents":800`, "\"refund_cents\":{refund}")
         .replace(`"best"`, "\"bonus_cents\":{bonus},\"best\"")
@@ -182,16 +207,16 @@ test "a decision has bonus_cents only if the policy has a bonus" with scenarios 
 }
 
 test "names match exactly, in any order and however often they're listed" with scenarios {
-  (policy, offer, reason) = each(
-    ("", `,"regions":["s","n","n"]`, ""),
-    ("", `,"regions":["N"]`, "other_region"),
-    ("", `,"regions":[]`, "other_region"),
-    ("", `,"groups":[]`, "not_in_group"),
-    (`,"excluded_sellers":["rival","other","rival"]`, "", "excluded_seller"),
-    (`,"excluded_sellers":["Rival"]`, "", ""),
+  (path, names, reason) = each(
+    ("offers.0.regions", `["s","n","n"]`, ""),
+    ("offers.0.regions", `["N"]`, "other_region"),
+    ("offers.0.regions", `[]`, "other_region"),
+    ("offers.0.groups", `[]`, "not_in_group"),
+    ("policy.excluded_sellers", `["rival","other","rival"]`, "excluded_seller"),
+    ("policy.excluded_sellers", `["Rival"]`, ""),
   )
   with_tool(() => {
-    output = run_on_tea([], [""], policy, offer).stdout
+    output = run_on_tea(fields: [(path, names)]).stdout
     if reason == "" {
       expect output.contains(`"refund_cents":800,`)
     } else {
@@ -203,7 +228,7 @@ test "names match exactly, in any order and however often they're listed" with s
 test "a bonus that isn't a whole number from 0 to 100 is bad input" with scenarios {
   percent = each("-1", "101", "2.5", `"10"`, "true", "null")
   with_tool(() => {
-    outcome = run_on_tea([], [""], `,"bonus_percent":` + percent)
+    outcome = run_on_tea(fields: [("policy.bonus_percent", percent)])
     expect outcome.exit_code == 1 and outcome.stdout == ""
     expect outcome.stderr.starts_with(`price-drop: "policy.bonus_percent": `)
   })
