@@ -77,6 +77,13 @@ test "shares are rounded down, and a further drop pays what they've grown by" {
   expect refunds(later) == [1, 0]
 }
 
+test "a coupon's odd cent changes what a line cost, but not its share" {
+  order = Order { ..order_of([boxes("1"), boxes("2"), boxes("3")]), coupon_cents: 100 }
+  decisions = Shop.new(order: order).ask_all()
+  expect decisions.map(decision => decision.paid_cents) == [966, 967, 967]
+  expect refunds(decisions) == [166, 166, 166]
+}
+
 test "an earlier refund counts only against its own line's share" {
   jam = Line { ..boxes("3"), product: "jam" }
   order = Order { ..order_of([boxes("1", 3), boxes("2"), jam]), delivery_cents: 500 }

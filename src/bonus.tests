@@ -73,6 +73,17 @@ test "a claim after a return earns the bonus on the kept packs" {
   expect shop.ask().refund_cents == 660
 }
 
+test "alike lines share the bonus on their kept packs, and get back just what was paid" {
+  var shop = Shop.new(order: order_of([boxes("1", 2), boxes("2", 2)]), policy: bonus_of(10))
+  expect shop.send_back(1, "1").refund_cents == 1000
+  decisions = shop.ask_all()
+  expect decisions.map(refund_and_bonus) == [(220, 60), (440, 60)]
+  expect decisions.all(decision => decision.together?.paid_cents == 3000)
+  expect shop.send_back(1, "1").refund_cents == 780
+  expect shop.send_back(2, "2").refund_cents == 1560
+  expect shop.ledger.accounts.values().sum(account => account.refunded_cents) == 4000
+}
+
 test "the largest bonus doubles the difference" {
   var shop = Shop.new(policy: bonus_of(100))
   expect refund_and_bonus(shop.ask()) == (1600, 800)

@@ -2,7 +2,8 @@ import ./names { Names }
 import ./offers { Offer }
 import ./orders { Line }
 import ./samples {
-  day, mixed_order, order_of, sample_line, sample_offer, sample_order, sample_policy,
+  boxes, day, mixed_order, offer_at, order_of, sample_line, sample_offer, sample_order,
+  sample_policy,
 }
 import ./shop { Shop, line_id }
 
@@ -101,6 +102,23 @@ test "each line has its own category's window and exclusions" {
   shop.policy = Policy { ..sample_policy(), excluded_categories: Names(["food"]) }
   expect shop.preview(tea, on: 2) fails Refusal.excluded_goods
   expect shop.preview(mug, on: 2).refund_cents == 300
+}
+
+test "a category's window can be longer than the usual one" {
+  offers = [
+    Offer { ..offer_at(800), starts_at: day(20) },
+    Offer { ..offer_at(700), id: "later", starts_at: day(30) },
+  ]
+  order = order_of([boxes("food", 4), Line { ..boxes("gifts", 4), category: "gifts" }])
+  var shop = Shop.new(offers, order, Policy { window_days: 14, grace_days: 2 })
+  shop.policy.category_window_days["food"] = 30
+  decision = shop.ask("food", on: 25)
+  expect decision.refund_cents == 800
+  expect decision.rejected
+    == [Rejection { offer: "later", total_cents: 2800, reasons: [:after_window] }]
+  expect shop.ask("gifts", on: 25) fails Refusal.too_late
+  expect shop.ask("food", on: 31).refund_cents == 0
+  expect shop.ask("food", on: 32) fails Refusal.too_late
 }
 
 test "each line's refunds stop at its own part of the order's charge" {

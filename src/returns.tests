@@ -2,7 +2,7 @@
 import ./accounts { LineId, Return }
 import ./ledger { Decision, RefundError, Refusal, Together }
 import ./names { Names }
-import ./offers { Offer }
+import ./offers { Charge, Offer }
 import ./orders { Cost, Line, Order }
 import ./rejections { Rejection }
 import ./samples { boxes, day, offer_at, order_of, stock_on }
@@ -43,6 +43,38 @@ test "a claim after a return has the kept packs' coupon and delivery" {
   decision = shop.ask()
   expect decision.cost == Cost { shelf_cents: 2000, coupon_cents: 66, delivery_cents: 333 }
   expect figures(decision) == (168, 166, 2267) and decision.best?.total_cents == 1933
+}
+
+fn free_delivery_from_3000() -> Shop {
+  charge = Charge { cents: 499, free_from_cents: 3000 }
+  Shop.new([Offer { ..offer_at(800), delivery: :charged(charge) }])
+}
+
+test "a return can lose the offer's free delivery" {
+  var shop = free_delivery_from_3000()
+  expect shop.preview().refund_cents == 800
+  _ = shop.send_back(1)
+  decision = shop.ask()
+  expect decision.refund_cents == 101 and decision.best?.total_cents == 2899
+}
+
+test "a return can leave the offer no cheaper once it's delivered" {
+  var shop = free_delivery_from_3000()
+  _ = shop.send_back(2)
+  decision = shop.ask()
+  expect decision.refund_cents == 0
+  expect decision.rejected == [Rejection { offer: "sale", total_cents: 2099, reasons: [:delivery] }]
+}
+
+test "a return counts against the next claim, even one with an earlier date" {
+  var shop = Shop.new()
+  expect shop.send_back(1, on: 9).refund_cents == 1000
+  decision = shop.ask(on: 5)
+  expect decision.refund_cents == 600 and decision.kept_packs == 3
+
+  var emptied = Shop.new()
+  expect emptied.send_back(4, on: 9).refund_cents == 4000
+  expect emptied.ask(on: 5) fails Refusal.all_returned
 }
 
 fn minimum_and_limit() -> Shop {

@@ -225,6 +225,28 @@ test "names match exactly, in any order and however often they're listed" with s
   })
 }
 
+test "times may be in any zone, and are answered in UTC" with scenarios {
+  with_tool(() => {
+    output = run_on_tea(
+      claims: [a_claim(at: "2027-01-15T08:59:59+09:00"), a_claim(at: "2027-01-14T19:00:00-05:00")],
+      fields: [("orders.0.placed_at", `"2027-01-01T01:00:00+01:00"`)],
+    ).stdout
+    answers = output.lines()
+    expect answers.size == 2
+    expect answers[0].contains(`"at":"2027-01-14T23:59:59.000Z","decision":{"refund_cents":800,`)
+    expect answers[1].contains(`"at":"2027-01-15T00:00:00.000Z","refused":"too_late"`)
+  })
+}
+
+test "with no claims nothing is printed, but the input is still checked" with scenarios {
+  message = "refund on order A, line 1: the line's refunds would exceed what was paid for it"
+  with_tool(() => {
+    expect run_on_tea(claims: []) == CommandResult { exit_code: 0, stdout: "", stderr: "" }
+    expect run_on_tea(refunds: [earlier_refund(cents: 4001)], claims: [])
+      == CommandResult { exit_code: 1, stderr: "price-drop: {message}\n" }
+  })
+}
+
 test "a bonus that isn't a whole number from 0 to 100 is bad input" with scenarios {
   percent = each("-1", "101", "2.5", `"10"`, "true", "null")
   with_tool(() => {
@@ -274,6 +296,13 @@ test "damaged input is refused whole or answered whole" (position: u16, new_byte
   }
 
   expect answers == 3
+}
+
+test "an unknown option is named, and nothing is decided" with scenarios {
+  with_tool(() => {
+    outcome = run_command("--nope coffee.json")
+    expect outcome.exit_code == 2 and outcome.stdout == "" and outcome.stderr.contains("--nope")
+  })
 }
 
 test "a missing file is reported" with scenarios {
