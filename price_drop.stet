@@ -14,6 +14,7 @@ import ./src/names
 import ./src/offers
 import ./src/orders
 import ./src/policy
+import ./src/refusals
 import ./src/rejections
 import ./src/stock
 
@@ -50,7 +51,7 @@ pub type Comparison = comparison.Comparison
 pub type Rejection = rejections.Rejection
 pub type Reason = eligibility.Reason
 pub type Return = accounts.Return
-pub type Refusal = ledger.Refusal
+pub type Refusal = refusals.Refusal
 
 pub type Cents = amounts.Cents
 pub type Quantity = amounts.Quantity

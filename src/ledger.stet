@@ -9,6 +9,7 @@ import ./history { History }
 import ./joint { CostedLine, alike_to, are_alike, with_costs }
 import ./orders { Cost, Line, Order, OrderError, Purchase, are_joined, units_of }
 import ./policy { Policy }
+import ./refusals { Refusal, check_claim, check_return, claim_refusal, return_refusal }
 import ./rejections { Rejection, explain, explains_all, explains_truly }
 import ./returned {
   JointId, Returned, Total, all_kept_is_all_bought, amount, bought_sum, is_all_kept,
@@ -42,15 +43,6 @@ pub table RefundError | message: Str {
   more_than_paid      | "the line's refunds would exceed what was paid for it"
   too_many_packs      | "it returns more packs than are still kept"
 }
-
-// Why a claim or a return wasn't considered at all.
-pub type Refusal =
-  | unknown_line
-  | excluded_goods
-  | before_purchase
-  | too_late
-  | all_returned
-  | too_many_packs
 
 // `bonus_cents`, `best` and `rejected` describe the joint purchase of the claimed line and those
 // alike to it. Only kept packs count, in those and in the line's own figures.
@@ -214,7 +206,7 @@ pub fn Ledger.preview(
   policy: Policy,
   history: History,
 ) -> Decision fails Refusal {
-  spec refusal = @refusal(id, claimed_at, policy)
+  spec refusal = claim_refusal(@accounts, id, claimed_at, policy)
   claim succeeds == (refusal is none)
   claim if fails given { given == refusal }
   claim if succeeds { @is_right(id, result, claimed_at, policy, history) }
@@ -226,10 +218,7 @@ pub fn Ledger.preview(
   }
 
   account = @accounts.get(id) else fail :unknown_line
-  if policy.excludes_goods(account.purchase) { fail :excluded_goods }
-  if claimed_at < account.purchase.bought_at { fail :before_purchase }
-  if policy.is_too_late_to_claim(account.purchase, claimed_at) { fail :too_late }
-  if account.kept.packs == 0 { fail :all_returned }
+  check_claim(account, claimed_at, policy)
 
   proof there_is_room(@returned, @accounts, id)
   proof if not @returned.has_product(id, account) { nothing_returned(@returned, @accounts, id) }
@@ -279,7 +268,7 @@ pub fn Ledger.settle(
 ) -> Decision fails Refusal {
   claim never panics
 
-  spec refusal = (old self).refusal(id, claimed_at, policy)
+  spec refusal = claim_refusal(old @accounts, id, claimed_at, policy)
   claim succeeds == (refusal is none)
   claim if fails given { given == refusal }
   claim if succeeds { (old self).is_right(id, result, claimed_at, policy, history) }
@@ -300,7 +289,7 @@ pub fn Ledger.settle(
 // policy to ask.
 pub fn Ledger.preview_return(self, id: LineId, packs: Quantity, returned_at: Moment) -> Return
     fails Refusal {
-  spec refusal = @return_refusal(id, packs, returned_at)
+  spec refusal = return_refusal(@accounts, id, packs, returned_at)
   claim never panics
   claim succeeds == (refusal is none)
   claim if fails given { given == refusal }
@@ -308,8 +297,7 @@ pub fn Ledger.preview_return(self, id: LineId, packs: Quantity, returned_at: Mom
   claim if succeeds { result.refund_cents <= @accounts[id].kept.unrefunded_cents() }
 
   account = @accounts.get(id) else fail :unknown_line
-  if returned_at < account.purchase.bought_at { fail :before_purchase }
-  if packs > account.kept.packs { fail :too_many_packs }
+  check_return(account, packs, returned_at)
   account.return_of(packs)
 }
 
@@ -318,7 +306,7 @@ pub fn Ledger.settle_return(edit self, id: LineId, packs: Quantity, returned_at:
     fails Refusal {
   claim never panics
 
-  spec refusal = (old self).return_refusal(id, packs, returned_at)
+  spec refusal = return_refusal(old @accounts, id, packs, returned_at)
   claim succeeds == (refusal is none)
   claim if fails given { given == refusal }
   claim if succeeds { result.is_for((old @accounts)[id], packs) }
@@ -377,25 +365,6 @@ pub spec fn filed_purchases(accounts: Map<LineId, Account>, order: Order) -> [Pu
 spec fn refund_cap(accounts: Map<LineId, Account>, order: Order, line: Line) -> Int {
   account = accounts.get(LineId { order: order.id, line: line.id }) else return 0
   account.purchase.cost.paid_cents()
-}
-
-// The first reason to refuse a claim, or none if it has to be decided.
-spec fn Ledger.refusal(self, id: LineId, claimed_at: Moment, policy: Policy) -> Refusal? {
-  account = @accounts.get(id) else return :unknown_line
-  purchase = account.purchase
-  if policy.excluded_products.list.has(purchase.product) { return :excluded_goods }
-  if policy.excluded_categories.list.has(purchase.category) { return :excluded_goods }
-  if claimed_at < purchase.bought_at { return :before_purchase }
-  if policy.is_too_late_to_claim(purchase, claimed_at) { return :too_late }
-  if account.kept.packs == 0 { return :all_returned }
-  none
-}
-
-spec fn Ledger.return_refusal(self, id: LineId, packs: Int, returned_at: Moment) -> Refusal? {
-  account = @accounts.get(id) else return :unknown_line
-  if returned_at < account.purchase.bought_at { return :before_purchase }
-  if packs > account.kept.packs { return :too_many_packs }
-  none
 }
 
 // A decision is right if it brings the kept packs' refunds up to their share of the joint drop, or

@@ -4,11 +4,12 @@ import ./accounts { LineId, Return }
 import ./comparison { Comparison }
 import ./eligibility { Reason }
 import ./history { History }
-import ./ledger { Decision, Ledger, RefundError, Refusal, Together }
+import ./ledger { Decision, Ledger, RefundError, Together }
 import ./names { Names }
 import ./offers { Charge, Delivery, Offer }
 import ./orders { Buyer, Cost, Line, Order }
 import ./policy { Percent, Policy }
+import ./refusals { Refusal }
 import ./rejections { Rejection }
 import ./samples { day, sample_offer, sample_order, sample_policy, stock_on }
 import ./stock { StockHistory }

@@ -1,9 +1,10 @@
 // Returns, and the claims that come before and after them.
 import ./accounts { LineId, Return }
-import ./ledger { Decision, RefundError, Refusal, Together }
+import ./ledger { Decision, RefundError, Together }
 import ./names { Names }
 import ./offers { Charge, Offer }
 import ./orders { Cost, Line, Order }
+import ./refusals { Refusal }
 import ./rejections { Rejection }
 import ./samples { boxes, day, offer_at, order_of, stock_on }
 import ./shop { Shop, line_id }
