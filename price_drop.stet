@@ -6,6 +6,7 @@ pub module
 import ./src/accounts
 import ./src/amounts
 import ./src/comparison
+import ./src/decisions
 import ./src/eligibility
 import ./src/history
 import ./src/joint
@@ -44,8 +45,8 @@ pub type RepeatedOffer = history.RepeatedOffer
 pub type Policy = policy.Policy
 pub type Names = names.Names
 
-pub type Decision = ledger.Decision
-pub type Together = ledger.Together
+pub type Decision = decisions.Decision
+pub type Together = decisions.Together
 pub type Cost = orders.Cost
 pub type Comparison = comparison.Comparison
 pub type Rejection = rejections.Rejection

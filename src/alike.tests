@@ -1,5 +1,5 @@
 // The same goods on several lines of an order are judged as one purchase.
-import ./ledger { Decision, Together }
+import ./decisions { Decision, Together }
 import ./offers { Charge, Offer }
 import ./orders { Line, Order }
 import ./rejections { Rejection }

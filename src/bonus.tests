@@ -1,6 +1,6 @@
 // The bonus that a policy adds to the difference.
 import ./accounts { Return }
-import ./ledger { Decision, Together }
+import ./decisions { Decision, Together }
 import ./offers { Offer }
 import ./orders { Line, Order }
 import ./policy { Policy }

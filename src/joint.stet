@@ -1,7 +1,7 @@
 // Adds up an order's alike lines, so that it doesn't matter how a checkout split the goods.
 part proofs/joint
 
-import ./amounts { Cents, Quantity }
+import ./amounts { Quantity }
 import ./orders { Cost, Line, Order }
 
 // A line and all those alike to it. Offers are priced against this, and never against one line.
@@ -65,17 +65,6 @@ fn JointPurchase.plus(self, other: JointPurchase) -> JointPurchase {
       delivery_cents: @cost.delivery_cents + other.cost.delivery_cents,
     },
   }
-}
-
-// One line's share of the joint drop. It's rounded down, and the odd cents aren't handed out, since
-// a line that got one could lose it to another when the price dropped further.
-internal fn JointPurchase.share_of(self, drop_cents: Cents, line_paid_cents: Cents) -> Cents {
-  require line_paid_cents <= @cost.paid_cents()
-  claim result <= drop_cents
-  claim if drop_cents <= @cost.paid_cents() { result <= line_paid_cents }
-
-  if line_paid_cents == 0 { return 0 }
-  drop_cents.mul_div(line_paid_cents, @cost.paid_cents(), :floor) else never
 }
 
 pub spec fn are_alike(a: Line, b: Line) -> Bool {

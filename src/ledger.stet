@@ -3,14 +3,13 @@ part proofs/ledger
 
 import ./accounts { Account, LineId, Return }
 import ./amounts { Cents, Quantity }
-import ./comparison { Comparison, best_comparison, is_best }
+import ./decisions { Decision, decide }
 import ./eligibility { Inquiry }
 import ./history { History }
 import ./joint { CostedLine, alike_to, are_alike, with_costs }
 import ./orders { Cost, Line, Order, OrderError, Purchase, are_joined, units_of }
 import ./policy { Policy }
 import ./refusals { Refusal, check_claim, check_return, claim_refusal, return_refusal }
-import ./rejections { Rejection, explain, explains_all, explains_truly }
 import ./returned {
   JointId, Returned, Total, all_kept_is_all_bought, amount, bought_sum, is_all_kept,
   is_kept_purchase, joint_id, kept_sum, nothing_returned, product_id, replaces, still_agrees,
@@ -42,26 +41,6 @@ pub table RefundError | message: Str {
   unknown_line        | "there's no such line"
   more_than_paid      | "the line's refunds would exceed what was paid for it"
   too_many_packs      | "it returns more packs than are still kept"
-}
-
-// `bonus_cents`, `best` and `rejected` describe the joint purchase of the claimed line and those
-// alike to it. Only kept packs count, in those and in the line's own figures.
-pub data Decision {
-  refund_cents: Cents,  // What's due now.
-  already_refunded_cents: Cents,
-  paid_cents: Cents,
-  cost: Cost,
-  kept_packs: Quantity? = none,  // None if this line has had no return.
-  together: Together?,           // None if no other line is alike to this one.
-  bonus_cents: Cents? = none,    // None if the policy has no bonus.
-  best: Comparison?,             // None if no offer that counts beats what was paid.
-  rejected: List<Rejection>,
-}
-
-pub data Together {
-  lines: Quantity,
-  paid_cents: Cents,   // For them all.
-  share_cents: Cents,  // The claimed line's share of the joint drop, before its earlier refunds.
 }
 
 pub fn Ledger.new() -> Ledger {
@@ -232,30 +211,7 @@ pub fn Ledger.preview(
 
   prove is_kept_purchase(purchase, @accounts, id)
   prove @kept_purchase(id) == purchase
-  inquiry = Inquiry { policy, purchase, claimed_at }
-  offers = history.offers_for(purchase.product)
-  best = best_comparison(inquiry, offers)
-  paid_cents = purchase.cost.paid_cents()
-  joint = purchase.joint
-  paid_for_all = joint.cost.paid_cents()
-  difference = if best is some(cheaper) { paid_for_all - cheaper.total_cents } else { 0 }
-  bonus_cents = policy.bonus_on(difference, paid_for_all)
-  share_cents = joint.share_of(difference + bonus_cents, paid_cents)
-  Decision {
-    refund_cents: max(share_cents - account.kept.refunded_cents, 0),
-    already_refunded_cents: account.kept.refunded_cents,
-    paid_cents,
-    cost: purchase.cost,
-    kept_packs: if account.kept.packs < account.bought_packs { account.kept.packs } else { none },
-    together: if joint.lines > 1 {
-      Together { lines: joint.lines, paid_cents: paid_for_all, share_cents }
-    } else {
-      none
-    },
-    bonus_cents: if policy.bonus_percent > 0 { bonus_cents } else { none },
-    rejected: explain(inquiry, offers, best),
-    best,
-  }
+  decide(Inquiry { policy, purchase, claimed_at }, account, history)
 }
 
 // Decides a claim and records its refund, which the caller then owes to the buyer.
@@ -367,8 +323,7 @@ spec fn refund_cap(accounts: Map<LineId, Account>, order: Order, line: Line) -> 
   account.purchase.cost.paid_cents()
 }
 
-// A decision is right if it brings the kept packs' refunds up to their share of the joint drop, or
-// pays nothing if they've already reached it.
+// Whether it's the right decision for the line's kept purchase.
 spec fn Ledger.is_right(
   self,
   id: LineId,
@@ -379,56 +334,7 @@ spec fn Ledger.is_right(
 ) -> Bool {
   account = @accounts.get(id) else return false
   purchase = @kept_purchase(id) else return false
-  inquiry = Inquiry { policy, purchase, claimed_at }
-  offers = history.offers_for(purchase.product)
-  drop = joint_drop(purchase, decision.best, policy)
-  refunded = account.kept.refunded_cents
-  is_best(inquiry, offers, decision.best)
-    and refunded + decision.refund_cents == max(refunded, share_due(purchase, drop))
-    and decision.refund_cents <= drop
-    and decision.agrees_with(account, purchase, policy)
-    and explains_all(purchase.joint, offers, decision.best, decision.rejected)
-    and explains_truly(inquiry, offers, decision.best, decision.rejected)
-}
-
-// Whether a decision shows the kept packs' figures, and a buyer who checks it gets the same refund.
-spec fn Decision.agrees_with(self, account: Account, purchase: Purchase, policy: Policy) -> Bool {
-  Decision { refund_cents, already_refunded_cents, paid_cents, cost, together, best, .. } = self
-  drop = joint_drop(purchase, best, policy)
-  share = share_due(purchase, drop)
-  bonus = @bonus_cents else 0
-  cost == account.kept.cost
-    and already_refunded_cents == account.kept.refunded_cents
-    and (@kept_packs is none) == (account.kept.packs == account.bought_packs)
-    and (@kept_packs is not some(packs) or packs == account.kept.packs)
-    and paid_cents == cost.shelf_cents - cost.coupon_cents + cost.delivery_cents
-    and refund_cents == max(share - already_refunded_cents, 0)
-    and (@bonus_cents is none) == (policy.bonus_percent == 0)
-    and joint_difference(purchase, best) + bonus == drop
-    and (together is none) == (purchase.joint.lines == 1)
-    and if together is some(shown) {
-      shown.lines == purchase.joint.lines
-        and shown.paid_cents == purchase.joint.cost.paid_cents()
-        and shown.share_cents == share
-    } else {
-      refund_cents
-        == max(paid_cents - (best?.total_cents else paid_cents) + bonus - already_refunded_cents, 0)
-    }
-}
-
-spec fn joint_difference(purchase: Purchase, best: Comparison?) -> Int {
-  if best is some(cheaper) { purchase.joint.cost.paid_cents() - cheaper.total_cents } else { 0 }
-}
-
-pub spec fn joint_drop(purchase: Purchase, best: Comparison?, policy: Policy) -> Int {
-  difference = joint_difference(purchase, best)
-  difference + policy.bonus_due(difference, purchase.joint.cost.paid_cents())
-}
-
-pub spec fn share_due(purchase: Purchase, drop: Int) -> Int {
-  paid_for_all = purchase.joint.cost.paid_cents()
-  if paid_for_all == 0 { return 0 }
-  drop * purchase.cost.paid_cents() / paid_for_all
+  decision.is_right(Inquiry { policy, purchase, claimed_at }, account, history)
 }
 
 // No claim or return pays what an earlier return fell short by, or leaves the buyer any shorter.

@@ -1,6 +1,7 @@
 import ./names { Names }
 import ./offers { Offer }
 import ./orders { Line }
+import ./rejections { Rejection }
 import ./samples {
   boxes, day, mixed_order, offer_at, order_of, sample_line, sample_offer, sample_order,
   sample_policy,

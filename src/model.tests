@@ -2,9 +2,10 @@
 // midnight. The model tries each day and counts out packs and odd cents one at a time.
 import ./accounts { LineId, Return }
 import ./comparison { Comparison }
+import ./decisions { Decision, Together }
 import ./eligibility { Reason }
 import ./history { History }
-import ./ledger { Decision, Ledger, RefundError, Together }
+import ./ledger { Ledger, RefundError }
 import ./names { Names }
 import ./offers { Charge, Delivery, Offer }
 import ./orders { Buyer, Cost, Line, Order }

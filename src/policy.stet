@@ -1,6 +1,5 @@
 // The store's promise: how long it lasts, what it adds, and what it leaves out.
 import json { Json }
-import ./amounts { Cents }
 import ./names { Names }
 import ./offers { Offer }
 import ./orders { Purchase }
@@ -60,19 +59,6 @@ pub spec fn Policy.full_bonus(self, cents: Int) -> Int { cents * @bonus_percent 
 
 pub spec fn Policy.bonus_due(self, difference: Int, paid: Int) -> Int {
   min(@full_bonus(difference), paid - difference)
-}
-
-// The bonus on a joint purchase's difference. It stops where the two reach what was paid, since
-// refunds never exceed that.
-internal fn Policy.bonus_on(self, difference_cents: Cents, paid_cents: Cents) -> Cents {
-  require difference_cents <= paid_cents
-  claim result == @bonus_due(difference_cents, paid_cents)
-
-  // The store never pays more than it took, or more than twice the difference.
-  claim difference_cents + result <= paid_cents and result <= difference_cents
-
-  in_full = difference_cents.mul_div(@bonus_percent, 100, :floor) else never
-  min(in_full, paid_cents - difference_cents)
 }
 
 internal fn Policy.excludes_goods(self, purchase: Purchase) -> Bool {

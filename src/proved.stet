@@ -4,13 +4,15 @@ part proofs/shares
 import ./accounts { Account, LineId }
 import ./amounts { Cents, Quantity }
 import ./comparison { Comparison, is_best }
+import ./decisions { Decision }
 import ./eligibility { Inquiry, counts }
 import ./history { History }
 import ./joint { alike_shelf_cents, alike_units }
-import ./ledger { Decision, Ledger, joint_drop, remembers, share_due }
+import ./ledger { Ledger, remembers }
 import ./offers { Offer }
 import ./orders { Line, Order, Purchase }
 import ./policy { Percent, Policy }
+import ./refunds { joint_drop, share_due }
 import ./returned {
   JointId, ProductId, counts_toward, is_all_kept, joint_id, kept_part, kept_sum, product_id,
   total_in,

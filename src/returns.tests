@@ -1,6 +1,7 @@
 // Returns, and the claims that come before and after them.
 import ./accounts { LineId, Return }
-import ./ledger { Decision, RefundError, Together }
+import ./decisions { Decision, Together }
+import ./ledger { RefundError }
 import ./names { Names }
 import ./offers { Charge, Offer }
 import ./orders { Cost, Line, Order }

@@ -1,7 +1,8 @@
 // A small shop for tests to make claims and returns in.
 import ./accounts { LineId, Return }
+import ./decisions { Decision }
 import ./history { History }
-import ./ledger { Decision, Ledger }
+import ./ledger { Ledger }
 import ./offers { Offer }
 import ./orders { Order }
 import ./policy { Policy }
