@@ -6,6 +6,25 @@ import ./orders { Cost, Line, Purchase }
 
 pub data LineId { order: Text, line: Text }
 
+// Lines are alike if they have the same one of these.
+pub data JointId { order: Text, product: Text, category: Text, pack_size: Quantity }
+
+// All of an order's lines of one product, whether or not they're alike.
+pub data ProductId { order: Text, product: Text }
+
+internal fn joint_id(id: LineId, account: Account) -> JointId {
+  JointId {
+    order: id.order,
+    product: account.purchase.product,
+    category: account.purchase.category,
+    pack_size: account.pack_size,
+  }
+}
+
+internal fn product_id(id: LineId, account: Account) -> ProductId {
+  ProductId { order: id.order, product: account.purchase.product }
+}
+
 pub type Account {
   pub readonly purchase: Purchase,  // As it was at the checkout, whatever has come back since.
   pub readonly pack_size: Quantity,

@@ -1,19 +1,20 @@
 // The library's entry point. A ledger holds orders, and settles their claims and returns.
 part proofs/ledger
 
-import ./accounts { Account, LineId, Return }
+import ./accounts { Account, JointId, LineId, Return, joint_id, product_id }
 import ./amounts { Cents, Quantity }
 import ./decisions { Decision, decide }
 import ./eligibility { Inquiry }
+import ./figures {
+  Figure, bought_sum, figure_in, is_all_kept, is_kept_purchase, kept_sum, line_figure,
+}
 import ./history { History }
 import ./joint { CostedLine, alike_to, are_alike, with_costs }
 import ./orders { Cost, Line, Order, OrderError, Purchase, are_joined, units_of }
 import ./policy { Policy }
 import ./refusals { Refusal, check_claim, check_return, claim_refusal, return_refusal }
 import ./returned {
-  JointId, Returned, Total, all_kept_is_all_bought, amount, bought_sum, is_all_kept,
-  is_kept_purchase, joint_id, kept_sum, nothing_returned, product_id, replaces, still_agrees,
-  there_is_room, total_in,
+  Returned, all_kept_is_all_bought, nothing_returned, replaces, still_agrees, totals_are_sound,
 }
 
 pub type Ledger {
@@ -160,8 +161,8 @@ pub fn Ledger.kept_purchase(self, id: LineId) -> Purchase? {
   claim (result is not none) == (@accounts.get(id) is some(account) and account.kept.packs > 0)
   claim if result is some(purchase) { is_kept_purchase(purchase, @accounts, id) }
   claim if result is some(purchase) {
-    every total: Total {
-      total_in(purchase, total) <= total_in(@accounts[id].purchase, total)
+    every figure: Figure {
+      figure_in(purchase, figure) <= figure_in(@accounts[id].purchase, figure)
     }
   }
 
@@ -172,7 +173,7 @@ pub fn Ledger.kept_purchase(self, id: LineId) -> Purchase? {
 
   account = try @accounts.get(id)
   if account.kept.packs == 0 { return none }
-  proof there_is_room(@returned, @accounts, id)
+  proof totals_are_sound(@returned, @accounts, id)
   proof all_kept_is_all_bought(@accounts, joint_id(id, account))
   @returned.kept_purchase(id, account)
 }
@@ -199,7 +200,7 @@ pub fn Ledger.preview(
   account = @accounts.get(id) else fail :unknown_line
   check_claim(account, claimed_at, policy)
 
-  proof there_is_room(@returned, @accounts, id)
+  proof totals_are_sound(@returned, @accounts, id)
   proof if not @returned.has_product(id, account) { nothing_returned(@returned, @accounts, id) }
 
   // Most claims follow no return, and those needn't copy the purchase.
@@ -292,7 +293,7 @@ fn Ledger.add_return(edit self, id: LineId, packs: Quantity, cents: Cents) {
     and cents <= account.unrefunded_cents()
   claim adds_return(old @accounts, @accounts, id, packs, cents)
 
-  proof there_is_room(@returned, @accounts, id)
+  proof totals_are_sound(@returned, @accounts, id)
   was = @accounts[id]
   @accounts[id].add_return(packs, cents)
   prove replaces(old @accounts, @accounts, id)

@@ -1,11 +1,12 @@
 // Rules about several calls of the library. Nothing needs to call these.
 part proofs/shares
 
-import ./accounts { Account, LineId }
+import ./accounts { Account, JointId, LineId, ProductId, joint_id, product_id }
 import ./amounts { Cents, Quantity }
 import ./comparison { Comparison, is_best }
 import ./decisions { Decision }
 import ./eligibility { Inquiry, counts }
+import ./figures { figure_in, kept_part, kept_sum }
 import ./history { History }
 import ./joint { alike_shelf_cents, alike_units }
 import ./ledger { Ledger, remembers }
@@ -13,10 +14,6 @@ import ./offers { Offer }
 import ./orders { Line, Order, Purchase }
 import ./policy { Percent, Policy }
 import ./refunds { joint_drop, share_due }
-import ./returned {
-  JointId, ProductId, counts_toward, is_all_kept, joint_id, kept_part, kept_sum, product_id,
-  total_in,
-}
 
 // Each of the calls that can change a ledger.
 pub type Event =
@@ -461,7 +458,7 @@ pub fn no_refund_on_kept_packs_without_a_drop(
 
   spec kept_before = ledger.kept_purchase(id)
   prove if kept_before is some(kept) {
-    total_in(kept, :delivery_cents) <= total_in(bought, :delivery_cents) <= order.delivery_cents
+    figure_in(kept, :delivery_cents) <= figure_in(bought, :delivery_cents) <= order.delivery_cents
   }
 
   Decision { refund_cents, best, .. } = ledger.settle(id, claimed_at, policy, history)

@@ -10,18 +10,18 @@ spec fn joint_of(order: Order, line: Line) -> JointId {
   }
 }
 
-spec fn line_part(joint: JointId, total: Total, part: CostedLine) -> Int {
+spec fn line_part(joint: JointId, figure: Figure, part: CostedLine) -> Int {
   line = part.line
   is_alike = line.category == joint.category and line.pack_size == joint.pack_size
-  if line.product == joint.product and (total is :order_units or is_alike) {
-    amount(total, line.packs * line.pack_size, part.cost)
+  if line.product == joint.product and (figure is :order_units or is_alike) {
+    line_figure(figure, line.packs * line.pack_size, part.cost)
   } else {
     0
   }
 }
 
-spec fn parts_sum(joint: JointId, total: Total, order: Text, parts: [CostedLine]) -> Int {
-  if joint.order == order { parts.sum(part => line_part(joint, total, part)) } else { 0 }
+spec fn parts_sum(joint: JointId, figure: Figure, order: Text, parts: [CostedLine]) -> Int {
+  if joint.order == order { parts.sum(part => line_part(joint, figure, part)) } else { 0 }
 }
 
 // Whether every sum over the accounts has grown by just these lines of one order.
@@ -33,11 +33,11 @@ spec fn adds_parts(
 ) -> Bool {
   opaque
   every joint: JointId {
-    every total: Total {
-      bought_sum(later, joint, total)
-          == bought_sum(earlier, joint, total) + parts_sum(joint, total, order, parts)
-        and kept_sum(later, joint, total)
-          == kept_sum(earlier, joint, total) + parts_sum(joint, total, order, parts)
+    every figure: Figure {
+      bought_sum(later, joint, figure)
+          == bought_sum(earlier, joint, figure) + parts_sum(joint, figure, order, parts)
+        and kept_sum(later, joint, figure)
+          == kept_sum(earlier, joint, figure) + parts_sum(joint, figure, order, parts)
     }
   }
 }
@@ -65,12 +65,12 @@ proof fn one_more_part(
   claim adds_parts(first, later, order, parts[..at + 1])
 }
 
-proof fn alike_parts_add_up(order: Order, line: Line, parts: [CostedLine], total: Total) {
-  require total is not :order_units
+proof fn alike_parts_add_up(order: Order, line: Line, parts: [CostedLine], figure: Figure) {
+  require figure is not :order_units
   decreases parts.size
 
   spec alike = alike_to(line, parts)
-  claim parts.sum(part => line_part(joint_of(order, line), total, part)) == match total {
+  claim parts.sum(part => line_part(joint_of(order, line), figure, part)) == match figure {
     :lines => alike.size
     :units | :order_units => alike.sum(part => part.line.packs * part.line.pack_size)
     :shelf_cents => alike.sum(part => part.cost.shelf_cents)
@@ -79,7 +79,7 @@ proof fn alike_parts_add_up(order: Order, line: Line, parts: [CostedLine], total
   }
 
   if parts.size > 0 {
-    alike_parts_add_up(order, line, parts[..parts.size - 1], total)
+    alike_parts_add_up(order, line, parts[..parts.size - 1], figure)
   }
 }
 
@@ -95,23 +95,23 @@ proof fn totals_are_sums(order: Order, purchases: [Purchase], at: Int) {
   spec line = order.lines[at]
   spec joint = joint_of(order, line)
   spec parts = with_costs(order.lines, purchases.map(purchase => purchase.cost))
-  claim every total: Total {
-    total_in(purchases[at], total) == parts.sum(part => line_part(joint, total, part))
+  claim every figure: Figure {
+    figure_in(purchases[at], figure) == parts.sum(part => line_part(joint, figure, part))
   }
 
   product_parts_add_up(joint, order.lines, parts)
-  prove every total: Total {
-    if total is not :order_units {
-      total_in(purchases[at], total) == parts.sum(part => line_part(joint, total, part))
+  prove every figure: Figure {
+    if figure is not :order_units {
+      figure_in(purchases[at], figure) == parts.sum(part => line_part(joint, figure, part))
     }
   } by {
-    alike_parts_add_up(order, line, parts, total)
+    alike_parts_add_up(order, line, parts, figure)
   }
 }
 
-proof fn unknown_order_has_nothing(accounts: Map<LineId, Account>, joint: JointId, total: Total) {
+proof fn unknown_order_has_nothing(accounts: Map<LineId, Account>, joint: JointId, figure: Figure) {
   require every id, _ in accounts { id.order != joint.order }
-  claim bought_sum(accounts, joint, total) == 0
+  claim bought_sum(accounts, joint, figure) == 0
 }
 
 proof fn filing_agrees(
@@ -142,11 +142,11 @@ proof fn filing_agrees(
   claim returned.agrees_with(later)
 
   prove every at, line in order.lines {
-    every total: Total {
-      total_in(purchases[at], total) == bought_sum(later, joint_of(order, line), total)
+    every figure: Figure {
+      figure_in(purchases[at], figure) == bought_sum(later, joint_of(order, line), figure)
     }
   } by {
     totals_are_sums(order, purchases, at)
-    unknown_order_has_nothing(earlier, joint_of(order, line), total)
+    unknown_order_has_nothing(earlier, joint_of(order, line), figure)
   }
 }

@@ -2,29 +2,37 @@
 part of returned
 
 // How much one return takes out of a total.
-pub spec fn taken(joint: JointId, total: Total, id: LineId, was: Account, now: Account) -> Int {
-  kept_part(joint, total, id, was) - kept_part(joint, total, id, now)
+pub spec fn returned_part(
+  joint: JointId,
+  figure: Figure,
+  id: LineId,
+  was: Account,
+  now: Account,
+) -> Int {
+  kept_part(joint, figure, id, was) - kept_part(joint, figure, id, now)
 }
 
 // What the other lines still add to one of this line's totals.
-spec fn Returned.rest(self, id: LineId, account: Account, total: Total) -> Int {
+spec fn Returned.from_other_lines(self, id: LineId, account: Account, figure: Figure) -> Int {
   joint = joint_id(id, account)
-  total_in(account.purchase, total) - @total(joint, total) - kept_part(joint, total, id, account)
+  figure_in(account.purchase, figure)
+    - @total(joint, figure)
+    - kept_part(joint, figure, id, account)
 }
 
 // Whether taking these totals from the line's leaves a purchase that makes sense.
-pub spec fn Returned.leaves_room(self, id: LineId, account: Account) -> Bool {
-  are_sensible(
-    @rest(id, account, :lines),
-    @rest(id, account, :units),
-    @rest(id, account, :shelf_cents),
-    @rest(id, account, :coupon_cents),
-    @rest(id, account, :delivery_cents),
-    @rest(id, account, :order_units),
+pub spec fn Returned.is_sound_for(self, id: LineId, account: Account) -> Bool {
+  could_be_sums_of_lines(
+    @from_other_lines(id, account, :lines),
+    @from_other_lines(id, account, :units),
+    @from_other_lines(id, account, :shelf_cents),
+    @from_other_lines(id, account, :coupon_cents),
+    @from_other_lines(id, account, :delivery_cents),
+    @from_other_lines(id, account, :order_units),
   )
 }
 
-spec fn are_sensible(
+spec fn could_be_sums_of_lines(
   lines: Int,
   units: Int,
   shelf: Int,
@@ -38,13 +46,13 @@ spec fn are_sensible(
     and (lines > 0 or units == 0 and shelf == 0 and delivery == 0)
 }
 
-spec fn sum_of(entries: [MapEntry<LineId, Account>], joint: JointId, total: Total) -> Int {
-  entries.sum(entry => kept_part(joint, total, entry.key, entry.value))
+spec fn sum_of(entries: [MapEntry<LineId, Account>], joint: JointId, figure: Figure) -> Int {
+  entries.sum(entry => kept_part(joint, figure, entry.key, entry.value))
 }
 
-proof fn sums_are_sensible(entries: [MapEntry<LineId, Account>], joint: JointId) {
+proof fn sums_of_lines_are_sound(entries: [MapEntry<LineId, Account>], joint: JointId) {
   decreases entries.size
-  claim are_sensible(
+  claim could_be_sums_of_lines(
     sum_of(entries, joint, :lines),
     sum_of(entries, joint, :units),
     sum_of(entries, joint, :shelf_cents),
@@ -55,31 +63,31 @@ proof fn sums_are_sensible(entries: [MapEntry<LineId, Account>], joint: JointId)
 
   if entries.last() is some(last) {
     earlier = entries[..entries.size - 1]
-    sums_are_sensible(earlier, joint)
+    sums_of_lines_are_sound(earlier, joint)
   }
 }
 
-pub proof fn there_is_room(returned: Returned, accounts: Map<LineId, Account>, id: LineId) {
+pub proof fn totals_are_sound(returned: Returned, accounts: Map<LineId, Account>, id: LineId) {
   require returned.agrees_with(accounts), accounts.has(id)
-  claim returned.leaves_room(id, accounts[id])
-  claim every total: Total {
-    total_in(accounts[id].purchase, total) - returned.total(joint_id(id, accounts[id]), total)
-      == kept_sum(accounts, joint_id(id, accounts[id]), total)
+  claim returned.is_sound_for(id, accounts[id])
+  claim every figure: Figure {
+    figure_in(accounts[id].purchase, figure) - returned.total(joint_id(id, accounts[id]), figure)
+      == kept_sum(accounts, joint_id(id, accounts[id]), figure)
   }
 
   spec joint = joint_id(id, accounts[id])
   spec others = map_without_key(accounts.entry_list(), id)
-  prove every total: Total {
-    returned.rest(id, accounts[id], total) == sum_of(others, joint, total)
+  prove every figure: Figure {
+    returned.from_other_lines(id, accounts[id], figure) == sum_of(others, joint, figure)
   } by {
     map_sum_without(
       accounts.entry_list(),
       id,
-      entry => kept_part(joint, total, entry.key, entry.value),
+      entry => kept_part(joint, figure, entry.key, entry.value),
     )
   }
 
-  sums_are_sensible(others, joint)
+  sums_of_lines_are_sound(others, joint)
 }
 
 // Whether one line's account was replaced, and no other changed.
@@ -97,10 +105,11 @@ pub spec fn replaces(
 pub proof fn sums_follow(earlier: Map<LineId, Account>, later: Map<LineId, Account>, id: LineId) {
   require replaces(earlier, later, id)
   claim every joint: JointId {
-    every total: Total {
-      bought_sum(later, joint, total) == bought_sum(earlier, joint, total)
-        and kept_sum(later, joint, total)
-          == kept_sum(earlier, joint, total) - taken(joint, total, id, earlier[id], later[id])
+    every figure: Figure {
+      bought_sum(later, joint, figure) == bought_sum(earlier, joint, figure)
+        and kept_sum(later, joint, figure)
+          == kept_sum(earlier, joint, figure)
+            - returned_part(joint, figure, id, earlier[id], later[id])
     }
   }
 }
@@ -114,9 +123,9 @@ pub proof fn still_agrees(
 ) {
   require was.agrees_with(earlier), replaces(earlier, later, id)
   require every joint: JointId {
-    every total: Total {
-      now.total(joint, total)
-        == was.total(joint, total) + taken(joint, total, id, earlier[id], later[id])
+    every figure: Figure {
+      now.total(joint, figure)
+        == was.total(joint, figure) + returned_part(joint, figure, id, earlier[id], later[id])
     }
   }
 
@@ -126,9 +135,9 @@ pub proof fn still_agrees(
 }
 
 pub proof fn all_kept_is_all_bought(accounts: Map<LineId, Account>, joint: JointId) {
-  claim every total: Total {
+  claim every figure: Figure {
     if is_all_kept(accounts, ProductId { order: joint.order, product: joint.product }) {
-      kept_sum(accounts, joint, total) == bought_sum(accounts, joint, total)
+      kept_sum(accounts, joint, figure) == bought_sum(accounts, joint, figure)
     }
   }
 }
