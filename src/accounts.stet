@@ -2,23 +2,20 @@
 part proofs/accounts
 
 import ./amounts { Cents, Count, Quantity }
+import ./joint { Goods }
 import ./orders { Cost, Line, Purchase }
 
 pub data LineId { order: Text, line: Text }
 
-// Lines are alike if they have the same one of these.
-pub data JointId { order: Text, product: Text, category: Text, pack_size: Quantity }
+// The lines of one order that are alike, and so make one joint purchase.
+pub data JointId { order: Text, goods: Goods<Text> }
 
 // All of an order's lines of one product, whether or not they're alike.
 pub data ProductId { order: Text, product: Text }
 
 internal fn joint_id(id: LineId, account: Account) -> JointId {
-  JointId {
-    order: id.order,
-    product: account.purchase.product,
-    category: account.purchase.category,
-    pack_size: account.pack_size,
-  }
+  Purchase { product, category, .. } = account.purchase
+  JointId { order: id.order, goods: Goods { product, category, pack_size: account.pack_size } }
 }
 
 internal fn product_id(id: LineId, account: Account) -> ProductId {

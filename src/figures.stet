@@ -31,9 +31,10 @@ pub spec fn line_figure(figure: Figure, units: Int, cost: Cost) -> Int {
 // The order's units count every line of the product. The other figures count only alike lines.
 pub spec fn counts_toward(joint: JointId, figure: Figure, id: LineId, account: Account) -> Bool {
   id.order == joint.order
-    and account.purchase.product == joint.product
+    and account.purchase.product == joint.goods.product
     and (figure is :order_units
-      or account.purchase.category == joint.category and account.pack_size == joint.pack_size)
+      or account.purchase.category == joint.goods.category
+        and account.pack_size == joint.goods.pack_size)
 }
 
 pub spec fn kept_part(joint: JointId, figure: Figure, id: LineId, account: Account) -> Int {

@@ -7,10 +7,11 @@ import ./orders { Cost, Line, Order }
 // A line and all those alike to it. Offers are priced against this, and never against one line.
 pub data JointPurchase { lines: Quantity, units: Quantity, cost: Cost }
 
-// An order's lines are alike if they have these in common.
-data Goods { product: Str, category: Str, pack_size: Quantity }
+// An order's lines are alike if they have these in common. `Name` is Str to borrow the names from a
+// line, or Text to keep them.
+pub data Goods<Name> { product: Name, category: Name, pack_size: Quantity }
 
-fn goods_on(line: Line) -> Goods {
+fn goods_on(line: Line) -> Goods<Str> {
   Goods { product: line.product, category: line.category, pack_size: line.pack_size }
 }
 
@@ -22,7 +23,7 @@ pub fn joint_purchases(lines: [Line], costs: [Cost]) -> List<JointPurchase> {
   claim result.size == lines.size
   claim every at, line in lines { result[at].is_sum_of(alike_to(line, all)) }
 
-  var by_goods = Map<Goods, JointPurchase>()
+  var by_goods = Map<Goods<Str>, JointPurchase>()
   for at, line in lines {
     invariant every other in lines {
       if by_goods.get(goods_on(other)) is some(joint) {

@@ -9,7 +9,7 @@ import ./figures {
   Figure, bought_sum, figure_in, is_all_kept, is_kept_purchase, kept_sum, line_figure,
 }
 import ./history { History }
-import ./joint { CostedLine, alike_to, are_alike, with_costs }
+import ./joint { CostedLine, Goods, alike_to, are_alike, with_costs }
 import ./orders { Cost, Line, Order, OrderError, Purchase, are_joined, units_of }
 import ./policy { Policy }
 import ./refusals { Refusal, check_claim, check_return, claim_refusal, return_refusal }

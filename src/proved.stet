@@ -261,7 +261,7 @@ pub fn alike_lines_share_one_drop(start: Ledger, joint: JointId, events: [Event]
   spec var received = weights.map(_ => 0)
   proof weights_agree(start, joint)
 
-  product = ProductId { order: joint.order, product: joint.product }
+  product = ProductId { order: joint.order, product: joint.goods.product }
   var ledger = copy start, total: i128 = 0, largest_drop = 0
   for event in events {
     invariant has_recorded(start, ledger, joint, received)

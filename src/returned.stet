@@ -90,7 +90,8 @@ fn without(joint: JointPurchase, gone: Tally) -> JointPurchase {
 
 pub spec fn Returned.total(self, joint: JointId, figure: Figure) -> Int {
   if figure is :order_units {
-    return @units_by_product.get(ProductId { order: joint.order, product: joint.product }) else 0
+    return @units_by_product.get(ProductId { order: joint.order, product: joint.goods.product })
+      else 0
   }
 
   tally = @by_joint.get(joint) else return 0

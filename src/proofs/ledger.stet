@@ -2,18 +2,14 @@
 part of ledger
 
 spec fn joint_of(order: Order, line: Line) -> JointId {
-  JointId {
-    order: order.id,
-    product: line.product,
-    category: line.category,
-    pack_size: line.pack_size,
-  }
+  Line { product, category, pack_size, .. } = line
+  JointId { order: order.id, goods: Goods { product, category, pack_size } }
 }
 
 spec fn line_part(joint: JointId, figure: Figure, part: CostedLine) -> Int {
   line = part.line
-  is_alike = line.category == joint.category and line.pack_size == joint.pack_size
-  if line.product == joint.product and (figure is :order_units or is_alike) {
+  is_alike = line.category == joint.goods.category and line.pack_size == joint.goods.pack_size
+  if line.product == joint.goods.product and (figure is :order_units or is_alike) {
     line_figure(figure, line.packs * line.pack_size, part.cost)
   } else {
     0
@@ -85,7 +81,8 @@ proof fn alike_parts_add_up(order: Order, line: Line, parts: [CostedLine], figur
 
 proof fn product_parts_add_up(joint: JointId, lines: [Line], parts: [CostedLine]) {
   require parts.map(part => part.line) == lines
-  claim parts.sum(part => line_part(joint, :order_units, part)) == units_of(joint.product, lines)
+  claim parts.sum(part => line_part(joint, :order_units, part))
+    == units_of(joint.goods.product, lines)
 }
 
 proof fn totals_are_sums(order: Order, purchases: [Purchase], at: Int) {

@@ -136,7 +136,7 @@ pub proof fn still_agrees(
 
 pub proof fn all_kept_is_all_bought(accounts: Map<LineId, Account>, joint: JointId) {
   claim every figure: Figure {
-    if is_all_kept(accounts, ProductId { order: joint.order, product: joint.product }) {
+    if is_all_kept(accounts, ProductId { order: joint.order, product: joint.goods.product }) {
       kept_sum(accounts, joint, figure) == bought_sum(accounts, joint, figure)
     }
   }
