@@ -48,24 +48,25 @@ pub fn joint_purchases(lines: [Line], costs: [Cost]) -> List<JointPurchase> {
 
     proof sums_grow(alike_to(line, all[..at]), all[at])
     goods = goods_on(line)
-    alone = JointPurchase { lines: 1, units: line.packs * line.pack_size, cost: costs[at] }
-    by_goods[goods] = if by_goods.get(goods) is some(earlier) { earlier.plus(alone) } else { alone }
+    others: JointPurchase? = by_goods.get(goods)
+    prove if others is some(joint) { joint.is_sum_of(alike_to(line, all[..at])) }
+    by_goods[goods] = with_line(others, line.packs * line.pack_size, costs[at])
     prove by_goods[goods].is_sum_of(alike_to(line, all[..at]) + [all[at]])
   }
 
   lines.map(line => by_goods[goods_on(line)])
 }
 
-fn JointPurchase.plus(self, other: JointPurchase) -> JointPurchase {
-  JointPurchase {
-    lines: @lines + other.lines,
-    units: @units + other.units,
-    cost: Cost {
-      shelf_cents: @cost.shelf_cents + other.cost.shelf_cents,
-      coupon_cents: @cost.coupon_cents + other.cost.coupon_cents,
-      delivery_cents: @cost.delivery_cents + other.cost.delivery_cents,
-    },
-  }
+// Adds one line to a joint purchase, or starts one if there's none yet.
+pub fn with_line(others: JointPurchase?, units: Quantity, cost: Cost) -> JointPurchase {
+  joint = others else return JointPurchase { lines: 1, units, cost }
+  JointPurchase { lines: joint.lines + 1, units: joint.units + units, cost: joint.cost.plus(cost) }
+}
+
+// Takes one of its lines out. The result is none if that was the last.
+internal fn JointPurchase.without_line(self, units: Quantity, cost: Cost) -> JointPurchase? {
+  if @lines == 1 { return none }
+  JointPurchase { lines: @lines - 1, units: @units - units, cost: @cost.minus(cost) }
 }
 
 pub spec fn are_alike(a: Line, b: Line) -> Bool {

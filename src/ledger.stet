@@ -13,17 +13,18 @@ import ./joint { CostedLine, Goods, alike_to, are_alike, with_costs }
 import ./orders { Cost, Line, Order, OrderError, Purchase, are_joined, units_of }
 import ./policy { Policy }
 import ./refusals { Refusal, check_claim, check_return, claim_refusal, return_refusal }
-import ./returned {
-  Returned, all_kept_is_all_bought, nothing_returned, replaces, still_agrees, totals_are_sound,
+import ./kept_totals {
+  KeptTotals, agrees_after_refund, agrees_after_return, all_kept_is_all_bought,
+  no_more_kept_than_bought, nothing_returned, replaces, totals_are_sound,
 }
 
 pub type Ledger {
   order_ids: Set<Text>,
   pub readonly accounts: Map<LineId, Account>,
-  returned: Returned,
+  kept_totals: KeptTotals,
 }
   claim every id, _ in @accounts { @order_ids.has(id.order) }
-  claim @returned.agrees_with(@accounts)
+  claim @kept_totals.agrees_with(@accounts)
   // Nothing makes the ledger forget a refund or a return, or change what was paid.
   claim every pub method { remembers(old @accounts, @accounts) }
 
@@ -47,7 +48,7 @@ pub table RefundError | message: Str {
 pub fn Ledger.new() -> Ledger {
   claim result.order_ids.is_empty() and result.accounts.is_empty()
 
-  Ledger { order_ids: Set(), accounts: Map(), returned: Returned.new() }
+  Ledger { order_ids: Set(), accounts: Map(), kept_totals: KeptTotals.new() }
 }
 
 pub fn Ledger.add_order(edit self, order: Order) fails OrderError {
@@ -120,7 +121,7 @@ pub fn Ledger.add_order(edit self, order: Order) fails OrderError {
   }
 
   prove identical(filed_purchases(@accounts, order), to_file)
-  proof filing_agrees(@returned, old @accounts, @accounts, order, to_file)
+  proof filing_agrees(@kept_totals, old @accounts, @accounts, order, to_file)
 }
 
 // Records money that was given back outside this ledger: for an earlier claim or goodwill. It
@@ -173,9 +174,10 @@ pub fn Ledger.kept_purchase(self, id: LineId) -> Purchase? {
 
   account = try @accounts.get(id)
   if account.kept.packs == 0 { return none }
-  proof totals_are_sound(@returned, @accounts, id)
+  proof totals_are_sound(@kept_totals, @accounts, id)
+  proof no_more_kept_than_bought(@accounts, joint_id(id, account))
   proof all_kept_is_all_bought(@accounts, joint_id(id, account))
-  @returned.kept_purchase(id, account)
+  @kept_totals.kept_purchase(id, account)
 }
 
 // Decides a claim without recording its refund, as for a page that shows what could be claimed.
@@ -200,12 +202,14 @@ pub fn Ledger.preview(
   account = @accounts.get(id) else fail :unknown_line
   check_claim(account, claimed_at, policy)
 
-  proof totals_are_sound(@returned, @accounts, id)
-  proof if not @returned.has_product(id, account) { nothing_returned(@returned, @accounts, id) }
+  proof totals_are_sound(@kept_totals, @accounts, id)
+  proof if not @kept_totals.has_product(id, account) {
+    nothing_returned(@kept_totals, @accounts, id)
+  }
 
   // Most claims follow no return, and those needn't copy the purchase.
-  purchase = if @returned.has_product(id, account) {
-    @returned.kept_purchase(id, account)
+  purchase = if @kept_totals.has_product(id, account) {
+    @kept_totals.kept_purchase(id, account)
   } else {
     account.purchase
   }
@@ -284,7 +288,7 @@ fn Ledger.add_refund(edit self, id: LineId, cents: Cents) {
   claim adds_refund(old @accounts, @accounts, id, cents)
 
   @accounts[id].add_refund(cents)
-  proof still_agrees(@returned, old @accounts, @returned, @accounts, id)
+  proof agrees_after_refund(@kept_totals, old @accounts, @accounts, id)
 }
 
 fn Ledger.add_return(edit self, id: LineId, packs: Quantity, cents: Cents) {
@@ -293,12 +297,12 @@ fn Ledger.add_return(edit self, id: LineId, packs: Quantity, cents: Cents) {
     and cents <= account.unrefunded_cents()
   claim adds_return(old @accounts, @accounts, id, packs, cents)
 
-  proof totals_are_sound(@returned, @accounts, id)
+  proof totals_are_sound(@kept_totals, @accounts, id)
   was = @accounts[id]
   @accounts[id].add_return(packs, cents)
   prove replaces(old @accounts, @accounts, id)
-  @returned.add(id, was, @accounts[id])
-  proof still_agrees(old @returned, old @accounts, @returned, @accounts, id)
+  @kept_totals.count_return(id, was, @accounts[id])
+  proof agrees_after_return(old @kept_totals, old @accounts, @kept_totals, @accounts, id)
 }
 
 spec fn is_filed(accounts: Map<LineId, Account>, order: Order, line: Line) -> Bool {

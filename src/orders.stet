@@ -70,6 +70,22 @@ pub fn Cost.paid_cents(self) -> Cents {
   @goods_cents() + @delivery_cents
 }
 
+internal fn Cost.plus(self, other: Cost) -> Cost {
+  Cost {
+    shelf_cents: @shelf_cents + other.shelf_cents,
+    coupon_cents: @coupon_cents + other.coupon_cents,
+    delivery_cents: @delivery_cents + other.delivery_cents,
+  }
+}
+
+internal fn Cost.minus(self, part: Cost) -> Cost {
+  Cost {
+    shelf_cents: @shelf_cents - part.shelf_cents,
+    coupon_cents: @coupon_cents - part.coupon_cents,
+    delivery_cents: @delivery_cents - part.delivery_cents,
+  }
+}
+
 // What the buyer was charged at the checkout.
 pub spec fn Order.charged_cents(self) -> Int { @value_cents() - @coupon_cents + @delivery_cents }
 

@@ -112,13 +112,13 @@ proof fn unknown_order_has_nothing(accounts: Map<LineId, Account>, joint: JointI
 }
 
 proof fn filing_agrees(
-  returned: Returned,
+  totals: KeptTotals,
   earlier: Map<LineId, Account>,
   later: Map<LineId, Account>,
   order: Order,
   purchases: [Purchase],
 ) {
-  require returned.agrees_with(earlier), every id, _ in earlier { id.order != order.id }
+  require totals.agrees_with(earlier), every id, _ in earlier { id.order != order.id }
   require are_joined(purchases, order.lines)
   require every at, line in order.lines {
     later.get(LineId { order: order.id, line: line.id }) is some(account)
@@ -136,7 +136,7 @@ proof fn filing_agrees(
 
   require adds_parts(earlier, later, order.id, parts)
 
-  claim returned.agrees_with(later)
+  claim totals.agrees_with(later)
 
   prove every at, line in order.lines {
     every figure: Figure {

@@ -1,7 +1,7 @@
 // Lemmas that the running totals stay equal to sums over the accounts.
-part of returned
+part of kept_totals
 
-// How much one return takes out of a total.
+// How much one return takes out of a figure.
 pub spec fn returned_part(
   joint: JointId,
   figure: Figure,
@@ -12,16 +12,38 @@ pub spec fn returned_part(
   kept_part(joint, figure, id, was) - kept_part(joint, figure, id, now)
 }
 
-// What the other lines still add to one of this line's totals.
-spec fn Returned.from_other_lines(self, id: LineId, account: Account, figure: Figure) -> Int {
-  joint = joint_id(id, account)
-  figure_in(account.purchase, figure)
-    - @total(joint, figure)
-    - kept_part(joint, figure, id, account)
+// One of a line's figures as these totals give it.
+pub spec fn KeptTotals.figure_for(self, id: LineId, account: Account, figure: Figure) -> Int {
+  @recorded(joint_id(id, account), figure) else figure_in(account.purchase, figure)
 }
 
-// Whether taking these totals from the line's leaves a purchase that makes sense.
-pub spec fn Returned.is_sound_for(self, id: LineId, account: Account) -> Bool {
+// Whether one return came off each figure that its line counts toward, and no other changed.
+pub spec fn KeptTotals.follows_return(
+  self,
+  earlier: KeptTotals,
+  id: LineId,
+  was: Account,
+  now: Account,
+) -> Bool {
+  every joint: JointId {
+    every figure: Figure {
+      if counts_toward(joint, figure, id, was) {
+        @recorded(joint, figure) is some(kept)
+          and kept
+            == earlier.figure_for(id, was, figure) - returned_part(joint, figure, id, was, now)
+      } else {
+        @recorded(joint, figure) == earlier.recorded(joint, figure)
+      }
+    }
+  }
+}
+
+spec fn KeptTotals.from_other_lines(self, id: LineId, account: Account, figure: Figure) -> Int {
+  @figure_for(id, account, figure) - kept_part(joint_id(id, account), figure, id, account)
+}
+
+// Whether taking this line out of its totals leaves figures that other lines could add up to.
+pub spec fn KeptTotals.is_sound_for(self, id: LineId, account: Account) -> Bool {
   could_be_sums_of_lines(
     @from_other_lines(id, account, :lines),
     @from_other_lines(id, account, :units),
@@ -67,18 +89,18 @@ proof fn sums_of_lines_are_sound(entries: [MapEntry<LineId, Account>], joint: Jo
   }
 }
 
-pub proof fn totals_are_sound(returned: Returned, accounts: Map<LineId, Account>, id: LineId) {
-  require returned.agrees_with(accounts), accounts.has(id)
-  claim returned.is_sound_for(id, accounts[id])
+pub proof fn totals_are_sound(totals: KeptTotals, accounts: Map<LineId, Account>, id: LineId) {
+  require totals.agrees_with(accounts), accounts.has(id)
+  claim totals.is_sound_for(id, accounts[id])
   claim every figure: Figure {
-    figure_in(accounts[id].purchase, figure) - returned.total(joint_id(id, accounts[id]), figure)
+    totals.figure_for(id, accounts[id], figure)
       == kept_sum(accounts, joint_id(id, accounts[id]), figure)
   }
 
   spec joint = joint_id(id, accounts[id])
   spec others = map_without_key(accounts.entry_list(), id)
   prove every figure: Figure {
-    returned.from_other_lines(id, accounts[id], figure) == sum_of(others, joint, figure)
+    totals.from_other_lines(id, accounts[id], figure) == sum_of(others, joint, figure)
   } by {
     map_sum_without(
       accounts.entry_list(),
@@ -114,24 +136,50 @@ pub proof fn sums_follow(earlier: Map<LineId, Account>, later: Map<LineId, Accou
   }
 }
 
-pub proof fn still_agrees(
-  was: Returned,
+pub proof fn agrees_after_refund(
+  totals: KeptTotals,
   earlier: Map<LineId, Account>,
-  now: Returned,
+  later: Map<LineId, Account>,
+  id: LineId,
+) {
+  require totals.agrees_with(earlier), replaces(earlier, later, id)
+  require later[id].kept.packs == earlier[id].kept.packs,
+    later[id].kept.cost == earlier[id].kept.cost
+  claim totals.agrees_with(later)
+
+  sums_follow(earlier, later, id)
+}
+
+pub proof fn agrees_after_return(
+  was: KeptTotals,
+  earlier: Map<LineId, Account>,
+  now: KeptTotals,
   later: Map<LineId, Account>,
   id: LineId,
 ) {
   require was.agrees_with(earlier), replaces(earlier, later, id)
-  require every joint: JointId {
-    every figure: Figure {
-      now.total(joint, figure)
-        == was.total(joint, figure) + returned_part(joint, figure, id, earlier[id], later[id])
-    }
-  }
-
+  require now.follows_return(was, id, earlier[id], later[id])
   claim now.agrees_with(later)
 
   sums_follow(earlier, later, id)
+  prove every joint: JointId {
+    if counts_toward(joint, :order_units, id, earlier[id]) {
+      bought_sum(earlier, joint, :order_units) == earlier[id].purchase.order_units
+    }
+  } by {
+    same_product_same_units(earlier, joint, joint_id(id, earlier[id]))
+  }
+}
+
+proof fn same_product_same_units(accounts: Map<LineId, Account>, a: JointId, b: JointId) {
+  require a.order == b.order, a.goods.product == b.goods.product
+  claim bought_sum(accounts, a, :order_units) == bought_sum(accounts, b, :order_units)
+}
+
+pub proof fn no_more_kept_than_bought(accounts: Map<LineId, Account>, joint: JointId) {
+  claim every figure: Figure {
+    kept_sum(accounts, joint, figure) <= bought_sum(accounts, joint, figure)
+  }
 }
 
 pub proof fn all_kept_is_all_bought(accounts: Map<LineId, Account>, joint: JointId) {
@@ -142,9 +190,9 @@ pub proof fn all_kept_is_all_bought(accounts: Map<LineId, Account>, joint: Joint
   }
 }
 
-pub proof fn nothing_returned(returned: Returned, accounts: Map<LineId, Account>, id: LineId) {
-  require returned.agrees_with(accounts), accounts.has(id)
-  require returned.total(joint_id(id, accounts[id]), :order_units) == 0
+pub proof fn nothing_returned(totals: KeptTotals, accounts: Map<LineId, Account>, id: LineId) {
+  require totals.agrees_with(accounts), accounts.has(id)
+  require totals.recorded(joint_id(id, accounts[id]), :order_units) is none
   claim is_kept_purchase(accounts[id].purchase, accounts, id)
 
   spec joint = joint_id(id, accounts[id])
