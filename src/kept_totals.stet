@@ -35,30 +35,31 @@ internal fn KeptTotals.count_return(edit self, id: LineId, was: Account, now: Ac
   if now.kept.packs > 0 { joint = with_line(joint, now.kept_units(), now.kept.cost) }
 }
 
-// Whether any of the order's lines of this line's product has had a return.
-internal fn KeptTotals.has_product(self, id: LineId, account: Account) -> Bool {
-  @order_units.has(product_id(id, account))
-}
-
 // The line's purchase, counting only the kept packs of this line and of the order's others.
-internal fn KeptTotals.kept_purchase(self, id: LineId, account: Account) -> Purchase {
+internal fn KeptTotals.purchase_for(self, id: LineId, account: Account) -> KeptPurchase {
+  from account
   proved require account.kept.packs > 0, @is_sound_for(id, account)
   claim never panics
-  claim every figure: Figure {
-    figure_in(result, figure) == @figure_for(id, account, figure)
-  }
 
   bought = account.purchase
-  Purchase {
+  order_units = @order_units.get(product_id(id, account)) else return :as_bought(bought)
+  joint = if @joints.get(joint_id(id, account)) is some(kept) { kept } else { bought.joint }
+  :after_returns(Purchase {
     ..bought,
     units: account.kept_units(),
-    order_units: @order_units.get(product_id(id, account)) else bought.order_units,
+    order_units,
     cost: account.kept.cost,
-    joint: if @joints.get(joint_id(id, account)) is some(kept) {
-      kept else never
-    } else {
-      bought.joint
-    },
+    joint: joint else never,
+  })
+}
+
+// Most claims follow no return, and those borrow the purchase so that they needn't copy it.
+pub type KeptPurchase = as_bought(read Purchase) | after_returns(Purchase)
+
+internal fn KeptPurchase.value(self) -> read Purchase {
+  match self {
+    :as_bought(purchase) => purchase
+    :after_returns(purchase) => purchase
   }
 }
 

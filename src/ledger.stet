@@ -14,8 +14,8 @@ import ./orders { Cost, Line, Order, OrderError, Purchase, are_joined, units_of 
 import ./policy { Policy }
 import ./refusals { Refusal, check_claim, check_return, claim_refusal, return_refusal }
 import ./kept_totals {
-  KeptTotals, agrees_after_refund, agrees_after_return, all_kept_is_all_bought,
-  no_more_kept_than_bought, nothing_returned, replaces, totals_are_sound,
+  KeptPurchase, KeptTotals, agrees_after_refund, agrees_after_return, all_kept_is_all_bought,
+  no_more_kept_than_bought, untouched_is_all_kept, replaces, totals_are_sound,
 }
 
 pub type Ledger {
@@ -174,10 +174,21 @@ pub fn Ledger.kept_purchase(self, id: LineId) -> Purchase? {
 
   account = try @accounts.get(id)
   if account.kept.packs == 0 { return none }
-  proof totals_are_sound(@kept_totals, @accounts, id)
   proof no_more_kept_than_bought(@accounts, joint_id(id, account))
   proof all_kept_is_all_bought(@accounts, joint_id(id, account))
-  @kept_totals.kept_purchase(id, account)
+  @find_kept_purchase(id, account).value()
+}
+
+fn Ledger.find_kept_purchase(self, id: LineId, account: Account) -> KeptPurchase {
+  from account
+  proved require @accounts.get(id) is some(filed) and identical(filed, account),
+    account.kept.packs > 0
+  claim never panics
+  claim is_kept_purchase(result.value(), @accounts, id)
+
+  proof totals_are_sound(@kept_totals, @accounts, id)
+  proof untouched_is_all_kept(@kept_totals, @accounts, id)
+  @kept_totals.purchase_for(id, account)
 }
 
 // Decides a claim without recording its refund, as for a page that shows what could be claimed.
@@ -201,22 +212,9 @@ pub fn Ledger.preview(
 
   account = @accounts.get(id) else fail :unknown_line
   check_claim(account, claimed_at, policy)
-
-  proof totals_are_sound(@kept_totals, @accounts, id)
-  proof if not @kept_totals.has_product(id, account) {
-    nothing_returned(@kept_totals, @accounts, id)
-  }
-
-  // Most claims follow no return, and those needn't copy the purchase.
-  purchase = if @kept_totals.has_product(id, account) {
-    @kept_totals.kept_purchase(id, account)
-  } else {
-    account.purchase
-  }
-
-  prove is_kept_purchase(purchase, @accounts, id)
-  prove @kept_purchase(id) == purchase
-  decide(Inquiry { policy, purchase, claimed_at }, account, history)
+  kept = @find_kept_purchase(id, account)
+  prove @kept_purchase(id) == kept.value()
+  decide(Inquiry { policy, purchase: kept.value(), claimed_at }, account, history)
 }
 
 // Decides a claim and records its refund, which the caller then owes to the buyer.

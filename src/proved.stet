@@ -1,14 +1,15 @@
 // Rules about several calls of the library. Nothing needs to call these.
-part proofs/shares
+part proofs/events, proofs/shares
 
 import ./accounts { Account, JointId, LineId, ProductId, joint_id, product_id }
 import ./amounts { Cents, Quantity }
 import ./comparison { Comparison, is_best }
 import ./decisions { Decision }
 import ./eligibility { Inquiry, counts }
-import ./figures { figure_in, kept_part, kept_sum }
+import ./figures { Figure, figure_in, kept_part, kept_sum }
 import ./history { History }
 import ./joint { alike_shelf_cents, alike_units }
+import ./kept_totals { replaces, sums_follow }
 import ./ledger { Ledger, remembers }
 import ./offers { Offer }
 import ./orders { Line, Order, Purchase }
@@ -81,13 +82,18 @@ fn Event.apply(self, edit ledger: Ledger) -> Cents {
       }
       :settle(request) =>
         ledger.settle(request.id, request.at, request.policy, request.history).refund_cents
-      :settle_return(id, packs, at) => ledger.settle_return(id, packs, at).refund_cents
+      :settle_return(id, packs, at) => {
+        due = ledger.settle_return(id, packs, at)
+        proof return_leaves_other_products(old ledger, ledger, id)
+        due.refund_cents
+      }
       :record_refund(id, cents) => {
         ledger.record_refund(id, cents)
         cents
       }
       :record_return(id, packs, cents) => {
         ledger.record_return(id, packs, cents)
+        proof return_leaves_other_products(old ledger, ledger, id)
         cents
       }
     }

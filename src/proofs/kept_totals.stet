@@ -190,10 +190,11 @@ pub proof fn all_kept_is_all_bought(accounts: Map<LineId, Account>, joint: Joint
   }
 }
 
-pub proof fn nothing_returned(totals: KeptTotals, accounts: Map<LineId, Account>, id: LineId) {
+pub proof fn untouched_is_all_kept(totals: KeptTotals, accounts: Map<LineId, Account>, id: LineId) {
   require totals.agrees_with(accounts), accounts.has(id)
-  require totals.recorded(joint_id(id, accounts[id]), :order_units) is none
-  claim is_kept_purchase(accounts[id].purchase, accounts, id)
+  claim if totals.recorded(joint_id(id, accounts[id]), :order_units) is none {
+    is_kept_purchase(accounts[id].purchase, accounts, id)
+  }
 
   spec joint = joint_id(id, accounts[id])
   same_units_are_all_kept(accounts.entry_list(), joint)
