@@ -1,12 +1,12 @@
 // Rules about several calls of the library. Nothing needs to call these.
-part proofs/events, proofs/shares
+part proofs/best_offer, proofs/events, proofs/shares
 
 import ./accounts { Account, JointId, LineId, ProductId, joint_id, product_id }
 import ./amounts { Cents, Quantity }
 import ./comparison { Comparison, is_best }
 import ./decisions { Decision }
 import ./eligibility { Inquiry, counts }
-import ./figures { Figure, figure_in, kept_part, kept_sum }
+import ./figures { Figure, figure_in, is_all_kept, kept_part, kept_sum }
 import ./history { History }
 import ./joint { alike_shelf_cents, alike_units }
 import ./kept_totals { replaces, sums_follow }
@@ -237,25 +237,6 @@ pub fn claiming_early_changes_no_total(
   second.refund_cents == by_waiting.refund_cents - first.refund_cents
 }
 
-proof fn best_never_rises(
-  policy: Policy,
-  purchase: Purchase,
-  offers: [Offer],
-  early: Moment,
-  early_best: Comparison?,
-  late: Moment,
-  late_best: Comparison?,
-) {
-  spec before = Inquiry { policy, purchase, claimed_at: early }
-  spec after = Inquiry { policy, purchase, claimed_at: late }
-
-  require early <= late, is_best(before, offers, early_best), is_best(after, offers, late_best)
-
-  claim if early_best is some(was) {
-    late_best is some(now) and now.total_cents <= was.total_cents
-  }
-}
-
 // However often and in whatever order alike lines are claimed, those claims never pay more in all
 // than the largest joint drop that any of them found. Anything may have happened before the first,
 // and anything but a return of their order's product may happen between them.
@@ -372,13 +353,6 @@ pub fn best_could_have_been_bought(
   shown
 }
 
-proof fn best_would_sell(inquiry: Inquiry, offers: [Offer], shown: Comparison?) {
-  require is_best(inquiry, offers, shown)
-  claim if shown is some(best) {
-    any offer in offers { would_sell(offer, best) }
-  }
-}
-
 spec fn would_sell(offer: Offer, best: Comparison) -> Bool {
   offer.id == best.offer
     and best.goods_cents == best.packs * offer.price_cents
@@ -387,50 +361,10 @@ spec fn would_sell(offer: Offer, best: Comparison) -> Bool {
     and offer.could_supply(best.packs, best.available_at)
 }
 
-// This follows a line all the way from its order and the list of offers to the money.
+// A refund needs an offer with a lower price per unit than the kept packs, or else it's no more
+// than the order's delivery charge and the bonus on that. This follows a line all the way from its
+// order and the list of offers to the money, whatever has happened since the order was added.
 pub fn no_refund_without_a_drop(
-  take ledger: Ledger,
-  order: Order,
-  line_index: Size,
-  claimed_at: Moment,
-  policy: Policy,
-  offers: [Offer],
-) -> Int {
-  require line_index < order.lines.size
-  claim if succeeds and result > 0 {
-    any offer in offers {
-      could_earn(offer, order, order.lines[line_index], claimed_at, policy, result)
-    }
-  }
-
-  line = order.lines[line_index]
-  id = LineId { order: order.id, line: line.id }
-  history = History.new(offers)
-  ledger.add_order(order)
-  spec purchase = ledger.accounts[id].purchase
-  prove purchase.is_for(order, line)
-  prove ledger.kept_purchase(id) == purchase
-  refund_cents = ledger.settle(id, claimed_at, policy, history).refund_cents
-  spec inquiry = Inquiry { policy, purchase, claimed_at }
-  spec same_product = history.offers_for(line.product)
-  prove every offer in same_product { offer.product == line.product and offers.has(offer) }
-  prove every offer in same_product {
-    if counts(inquiry, offer)
-        and refund_cents <= with_bonus(
-          policy,
-          purchase.joint.cost.paid_cents() - offer.total_cents(purchase.joint),
-        ) {
-      could_earn(offer, order, line, claimed_at, policy, refund_cents)
-    }
-  } by {
-    saving_needs_a_drop(order, line, purchase, offer)
-  }
-
-  refund_cents
-}
-
-// The same holds of the kept packs, whatever has happened since the order was added.
-pub fn no_refund_on_kept_packs_without_a_drop(
   edit ledger: Ledger,
   order: Order,
   line_index: Size,
@@ -441,12 +375,14 @@ pub fn no_refund_on_kept_packs_without_a_drop(
 ) -> Int {
   require line_index < order.lines.size
 
-  spec claimed = LineId { order: order.id, line: order.lines[line_index].id }
+  spec claimed = order.lines[line_index]
+  spec claimed_id = LineId { order: order.id, line: claimed.id }
+  spec product = ProductId { order: order.id, product: claimed.product }
   claim if succeeds and result > 0 {
-    ledger.kept_purchase(claimed) is some(kept) and any offer in offers {
-      was_on_offer(offer, order, order.lines[line_index], claimed_at)
-        and (offer.has_lower_unit_price(kept.joint)
-          or result <= with_bonus(policy, order.delivery_cents))
+    ledger.kept_purchase(claimed_id) is some(kept) and any offer in offers {
+      was_on_offer(offer, order, claimed, claimed_at)
+        and (result <= with_bonus(policy, order.delivery_cents)
+          or is_drop(offer, order, claimed, kept, is_all_kept(ledger.accounts, product)))
     }
   }
 
@@ -475,26 +411,12 @@ pub fn no_refund_on_kept_packs_without_a_drop(
   prove every offer in offers {
     if covers_refund(inquiry, offer, refund_cents) {
       was_on_offer(offer, order, line, claimed_at)
-        and (offer.has_lower_unit_price(purchase.joint)
-          or refund_cents <= with_bonus(policy, order.delivery_cents))
+        and (refund_cents <= with_bonus(policy, order.delivery_cents)
+          or is_drop(offer, order, line, purchase, is_all_kept(ledger.accounts, product)))
     }
   }
 
   refund_cents
-}
-
-// Unless the offer's price per unit is lower, the refund is no more than the order's delivery
-// charge and the bonus on that.
-spec fn could_earn(
-  offer: Offer,
-  order: Order,
-  line: Line,
-  claimed_at: Moment,
-  policy: Policy,
-  cents: Int,
-) -> Bool {
-  was_on_offer(offer, order, line, claimed_at)
-    and (is_drop(offer, order, line) or cents <= with_bonus(policy, order.delivery_cents))
 }
 
 spec fn with_bonus(policy: Policy, cents: Int) -> Int { cents + policy.full_bonus(cents) }
@@ -506,36 +428,16 @@ spec fn was_on_offer(offer: Offer, order: Order, line: Line, claimed_at: Moment)
     and (offer.ends_at is not some(end) or order.placed_at < end)
 }
 
-// Whether the offer's price per unit is below the average for the line and those alike to it.
-spec fn is_drop(offer: Offer, order: Order, line: Line) -> Bool {
-  offer.price_cents * alike_units(line, order.lines)
+// Whether the offer's price per unit is below the kept packs' average. Until some of the product is
+// returned, that average can also be read from the order's own lines.
+spec fn is_drop(
+  offer: Offer,
+  order: Order,
+  line: Line,
+  kept: Purchase,
+  is_as_bought: Bool,
+) -> Bool {
+  is_below_order = offer.price_cents * alike_units(line, order.lines)
     < alike_shelf_cents(line, order.lines) * offer.pack_size
-}
-
-proof fn saving_needs_a_drop(order: Order, line: Line, purchase: Purchase, offer: Offer) {
-  require order.is_valid(), order.lines.has(line), purchase.is_for(order, line)
-  claim is_drop(offer, order, line)
-    or purchase.joint.cost.paid_cents() - offer.total_cents(purchase.joint) <= order.delivery_cents
-}
-
-// Whether the offer counts for this purchase, and its saving with the bonus is at least that much.
-spec fn covers_refund(inquiry: Inquiry, offer: Offer, cents: Int) -> Bool {
-  joint = inquiry.purchase.joint
-  offer.product == inquiry.purchase.product
-    and counts(inquiry, offer)
-    and cents <= with_bonus(inquiry.policy, joint.cost.paid_cents() - offer.total_cents(joint))
-}
-
-proof fn drop_has_an_offer(
-  inquiry: Inquiry,
-  offers: [Offer],
-  found: [Offer],
-  best: Comparison?,
-  cents: Int,
-) {
-  require identical(found, offers.filter(offer => offer.product == inquiry.purchase.product))
-  require is_best(inquiry, found, best), cents <= joint_drop(inquiry.purchase, best, inquiry.policy)
-  claim if cents > 0 {
-    any offer in offers { covers_refund(inquiry, offer, cents) }
-  }
+  offer.has_lower_unit_price(kept.joint) and (is_below_order or not is_as_bought)
 }
