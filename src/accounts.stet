@@ -35,7 +35,7 @@ pub type Account {
   claim @purchase.units == @bought_packs * @pack_size
     and @purchase.cost.shelf_cents == @bought_packs * @price_cents
   claim @kept.packs <= @bought_packs
-    and is_part_of(@kept.cost, @purchase.cost, @kept.packs, @bought_packs)
+    and is_cost_of_packs(@kept.cost, @purchase.cost, @kept.packs, @bought_packs)
   // Until there's a return, the kept packs are the whole line.
   claim if @kept.packs == @bought_packs {
     @kept.cost == @purchase.cost and @kept.refunded_cents == @refunded_cents
@@ -51,7 +51,8 @@ pub data Return {
   kept_packs: Count,
 }
 
-pub spec fn is_part_of(part: Cost, whole: Cost, packs: Int, all_packs: Int) -> Bool {
+// Whether `part` is what that many of a line's packs cost, with each amount rounded down.
+pub spec fn is_cost_of_packs(part: Cost, whole: Cost, packs: Int, all_packs: Int) -> Bool {
   all_packs > 0
     and part.shelf_cents == whole.shelf_cents * packs / all_packs
     and part.coupon_cents == whole.coupon_cents * packs / all_packs
@@ -167,7 +168,7 @@ internal fn Account.return_of(self, packs: Quantity) -> Return {
   refund_cents = if paid_cents == 0 {
     0
   } else {
-    part_of(value_cents, @kept.unrefunded_cents(), paid_cents)
+    prorate_cents(value_cents, @kept.unrefunded_cents(), paid_cents)
   }
 
   Return { refund_cents, value_cents, kept_packs }
@@ -202,17 +203,17 @@ internal fn Account.add_return(edit self, packs: Quantity, cents: Cents) {
 fn Account.cost_of(self, packs: Count) -> Cost {
   proved require packs <= @bought_packs
   claim never panics
-  claim is_part_of(result, @purchase.cost, packs, @bought_packs)
+  claim is_cost_of_packs(result, @purchase.cost, packs, @bought_packs)
 
   proof part_is_a_cost(self, packs)
   Cost {
     shelf_cents: packs * @price_cents,
-    coupon_cents: part_of(@purchase.cost.coupon_cents, packs, @bought_packs),
-    delivery_cents: part_of(@purchase.cost.delivery_cents, packs, @bought_packs),
+    coupon_cents: prorate_cents(@purchase.cost.coupon_cents, packs, @bought_packs),
+    delivery_cents: prorate_cents(@purchase.cost.delivery_cents, packs, @bought_packs),
   }
 }
 
-fn part_of(cents: Cents, part: Count, whole: Quantity) -> Cents {
+fn prorate_cents(cents: Cents, part: Count, whole: Quantity) -> Cents {
   require part <= whole
   claim result == cents * part / whole
 

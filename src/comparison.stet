@@ -70,15 +70,15 @@ pub fn best_comparison(inquiry: Inquiry, offers: [Offer]) -> Comparison? {
 fn describe(inquiry: Inquiry, offer: Offer) -> Comparison {
   claim result.describes(inquiry, offer)
 
-  purchase = inquiry.purchase.joint
+  joint = inquiry.purchase.joint
   Comparison {
     offer: offer.id,
     seller: offer.seller,
     available_at: first_available(inquiry, offer) else panic("an offer that counts was available"),
-    packs: offer.packs_for(purchase.units),
+    packs: offer.packs_for(joint.units),
     pack_size: offer.pack_size,
-    goods_cents: Int(offer.goods_cents(purchase)),
-    delivery_cents: offer.delivery_cents(purchase),
-    total_cents: Int(offer.total_cents(purchase)),
+    goods_cents: Int(offer.goods_cents(joint)),
+    delivery_cents: offer.delivery_cents(joint),
+    total_cents: Int(offer.total_cents(joint)),
   }
 }

@@ -42,9 +42,14 @@ pub fn Names.has_any(self, other: Names) -> Bool {
   }
 }
 
-// A lookup in a large Set<Text> waits for memory three times. So a short name, such as a postal
-// code, is held in the slot that it hashes to. `others` has long names, and those that collide.
+// A lookup in a Set<Text> reads three places in turn: its hash table, the entry, and the name's own
+// bytes. In a large set each read is likely to miss the processor's cache. So a short name, such as
+// a postal code, is held in the slot that it hashes to, where one read finds it. `others` has long
+// names, and those that collide.
 data Index { slots: List<ShortName?>, others: Set<Text> } where slots.size > 0
+
+// With its size, this is 16 bytes, which keeps the slots small and quick to compare, and still fits
+// a postal code or a short id. Any other length would give the same answers.
 data ShortName { size: u8, bytes: [u8; 15] }
 
 fn Index.new(names: [Text]) -> Index {

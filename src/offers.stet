@@ -74,27 +74,27 @@ internal fn Offer.first_supply(self, packs: Quantity, since: Moment, until: Mome
   first
 }
 
-// The price of the whole packs that would replace the purchase. It's an i128 so that one absurdly
-// dear offer just loses, and doesn't stop a claim from being decided.
-internal fn Offer.goods_cents(self, purchase: JointPurchase) -> i128 {
-  claim result == purchase.units.ceil_div(@pack_size) * @price_cents
+// The price of the whole packs that would replace a joint purchase. It's an i128 so that one
+// absurdly dear offer just loses, and doesn't stop a claim from being decided.
+internal fn Offer.goods_cents(self, joint: JointPurchase) -> i128 {
+  claim result == joint.units.ceil_div(@pack_size) * @price_cents
 
   // The store never matches less than the advertised price per unit, and the buyer is never charged
   // for a pack that they wouldn't need.
-  claim result * @pack_size >= purchase.units * @price_cents
+  claim result * @pack_size >= joint.units * @price_cents
   claim every packs: Quantity {
-    if packs * @pack_size >= purchase.units { result <= packs * @price_cents }
+    if packs * @pack_size >= joint.units { result <= packs * @price_cents }
   }
 
-  i128(@packs_for(purchase.units)) * @price_cents
+  i128(@packs_for(joint.units)) * @price_cents
 }
 
-internal fn Offer.delivery_cents(self, purchase: JointPurchase) -> Cents {
+internal fn Offer.delivery_cents(self, joint: JointPurchase) -> Cents {
   claim if @delivery is :free { result == 0 }
-  claim if @delivery is :as_ordered { result == purchase.cost.delivery_cents }
+  claim if @delivery is :as_ordered { result == joint.cost.delivery_cents }
 
   // The order's other goods don't count toward free delivery.
-  spec goods = purchase.units.ceil_div(@pack_size) * @price_cents
+  spec goods = joint.units.ceil_div(@pack_size) * @price_cents
   claim if @delivery is :charged(charge) {
     if charge.free_from_cents is not some(least) or goods < least {
       result == charge.cents
@@ -105,34 +105,34 @@ internal fn Offer.delivery_cents(self, purchase: JointPurchase) -> Cents {
 
   match @delivery {
     :free => 0
-    :as_ordered => purchase.cost.delivery_cents
+    :as_ordered => joint.cost.delivery_cents
     :charged(charge) => {
-      is_waived = charge.free_from_cents is some(least) and @goods_cents(purchase) >= least
+      is_waived = charge.free_from_cents is some(least) and @goods_cents(joint) >= least
       if is_waived { 0 } else { charge.cents }
     }
   }
 }
 
-internal fn Offer.total_cents(self, purchase: JointPurchase) -> i128 {
-  claim result == purchase.units.ceil_div(@pack_size) * @price_cents + @delivery_cents(purchase)
+internal fn Offer.total_cents(self, joint: JointPurchase) -> i128 {
+  claim result == joint.units.ceil_div(@pack_size) * @price_cents + @delivery_cents(joint)
 
   // If the price per unit hasn't dropped, the most that an offer can save is the delivery.
-  claim if not @has_lower_unit_price(purchase) {
-    purchase.cost.paid_cents() - result <= purchase.cost.delivery_cents - @delivery_cents(purchase)
+  claim if not @has_lower_unit_price(joint) {
+    joint.cost.paid_cents() - result <= joint.cost.delivery_cents - @delivery_cents(joint)
   }
 
-  @goods_cents(purchase) + @delivery_cents(purchase)
+  @goods_cents(joint) + @delivery_cents(joint)
 }
 
+// The parameter isn't named `joint` like the others, since a caller's claims may pass it by label.
 pub spec fn Offer.has_lower_unit_price(self, purchase: JointPurchase) -> Bool {
   @price_cents * purchase.units < purchase.cost.shelf_cents * @pack_size
 }
 
 // Whether the offer is cheaper by its advertised price per unit, or by its delivered total.
-internal fn Offer.looks_cheaper(self, purchase: JointPurchase) -> Bool {
-  claim result
-    == (@has_lower_unit_price(purchase) or @total_cents(purchase) < purchase.cost.paid_cents())
+internal fn Offer.looks_cheaper(self, joint: JointPurchase) -> Bool {
+  claim result == (@has_lower_unit_price(joint) or @total_cents(joint) < joint.cost.paid_cents())
 
-  i128(@price_cents) * purchase.units < i128(purchase.cost.shelf_cents) * @pack_size
-    or @total_cents(purchase) < purchase.cost.paid_cents()
+  i128(@price_cents) * joint.units < i128(joint.cost.shelf_cents) * @pack_size
+    or @total_cents(joint) < joint.cost.paid_cents()
 }

@@ -57,7 +57,7 @@ fn Event.apply(self, edit ledger: Ledger) -> Cents {
   claim every id: LineId {
     if old ledger.accounts.get(id) is some(was) {
       if not @is_return_of(product_id(id, was), old ledger) {
-        is_judged_alike(old ledger, ledger, id)
+        is_judged_as_before(old ledger, ledger, id)
       }
     }
   }
@@ -103,7 +103,7 @@ fn Event.apply(self, edit ledger: Ledger) -> Cents {
 }
 
 // Whether a claim on the line is judged as the same purchase, with at least the same refunds.
-spec fn is_judged_alike(earlier: Ledger, later: Ledger, id: LineId) -> Bool {
+spec fn is_judged_as_before(earlier: Ledger, later: Ledger, id: LineId) -> Bool {
   earlier.accounts.get(id) is some(was)
     and later.accounts.get(id) is some(now)
     and now.is_same_line(was)
@@ -114,7 +114,7 @@ spec fn is_judged_alike(earlier: Ledger, later: Ledger, id: LineId) -> Bool {
 // Applies all the events, apart from returns of the product on this line's order.
 fn apply_between_claims(events: [Event], id: LineId, edit ledger: Ledger) {
   require ledger.accounts.has(id)
-  claim is_judged_alike(old ledger, ledger, id)
+  claim is_judged_as_before(old ledger, ledger, id)
   claim if every event in events { event.line() != id } {
     ledger.accounts.get(id) == (old ledger.accounts).get(id)
   }
@@ -277,7 +277,7 @@ pub fn alike_lines_share_one_drop(start: Ledger, joint: JointId, events: [Event]
 // Returns what the claim paid, and the joint drop that its decision shows.
 fn Claim.make(self, edit ledger: Ledger) -> (Cents, Cents) {
   claim every id: LineId {
-    if (old ledger.accounts).has(id) { is_judged_alike(old ledger, ledger, id) }
+    if (old ledger.accounts).has(id) { is_judged_as_before(old ledger, ledger, id) }
   }
 
   claim if old ledger.accounts.get(@id) is some(was) {

@@ -13,13 +13,13 @@ pub data Rejection {
 
 // Whether each offer that looks cheaper is either the best, or is rejected with a reason.
 pub spec fn explains_all(
-  purchase: JointPurchase,
+  joint: JointPurchase,
   offers: [Offer],
   best: Comparison?,
   rejected: [Rejection],
 ) -> Bool {
   every offer in offers {
-    if offer.looks_cheaper(purchase) and best?.offer != offer.id {
+    if offer.looks_cheaper(joint) and best?.offer != offer.id {
       any rejection in rejected { rejection.offer == offer.id and rejection.reasons.size > 0 }
     }
   }
@@ -50,15 +50,14 @@ spec fn Rejection.is_true_of(self, inquiry: Inquiry, offer: Offer, best: Compari
 }
 
 spec fn is_true(inquiry: Inquiry, offer: Offer, best: Comparison?, reason: Reason) -> Bool {
-  purchase = inquiry.purchase.joint
-  cost = purchase.cost
-  goods = offer.goods_cents(purchase)
-  total = offer.total_cents(purchase)
+  joint = inquiry.purchase.joint
+  cost = joint.cost
+  goods = offer.goods_cents(joint)
+  total = offer.total_cents(joint)
   after_coupons = cost.shelf_cents - cost.coupon_cents
   saves_nothing = total >= cost.paid_cents()
   match reason {
-    :pack_size =>
-      saves_nothing and offer.has_lower_unit_price(purchase) and goods >= cost.shelf_cents
+    :pack_size => saves_nothing and offer.has_lower_unit_price(joint) and goods >= cost.shelf_cents
     :coupons => saves_nothing and after_coupons <= goods < cost.shelf_cents
     :delivery => saves_nothing and goods < after_coupons
     :beaten => not saves_nothing
@@ -108,22 +107,18 @@ fn reject(inquiry: Inquiry, offer: Offer) -> Rejection {
 
 // Allows for whole packs, then coupons, then delivery, and names the step at which an offer that
 // looked cheaper stops being so.
-fn why_no_saving(purchase: JointPurchase, offer: Offer) -> Reason? {
-  require offer.looks_cheaper(purchase)
-  claim (result is none) == (offer.total_cents(purchase) < purchase.cost.paid_cents())
+fn why_no_saving(joint: JointPurchase, offer: Offer) -> Reason? {
+  require offer.looks_cheaper(joint)
+  claim (result is none) == (offer.total_cents(joint) < joint.cost.paid_cents())
 
   // Nobody is told of spare units, a coupon or dearer delivery that didn't exist.
-  claim if result == :pack_size {
-    offer.packs_for(purchase.units) * offer.pack_size > purchase.units
-  }
+  claim if result == :pack_size { offer.packs_for(joint.units) * offer.pack_size > joint.units }
 
-  claim if result == :coupons { purchase.cost.coupon_cents > 0 }
-  claim if result == :delivery {
-    offer.delivery_cents(purchase) > purchase.cost.delivery_cents
-  }
+  claim if result == :coupons { joint.cost.coupon_cents > 0 }
+  claim if result == :delivery { offer.delivery_cents(joint) > joint.cost.delivery_cents }
 
-  if offer.total_cents(purchase) < purchase.cost.paid_cents() { return none }
-  if offer.goods_cents(purchase) >= purchase.cost.shelf_cents { return :pack_size }
-  if offer.goods_cents(purchase) >= purchase.cost.goods_cents() { return :coupons }
+  if offer.total_cents(joint) < joint.cost.paid_cents() { return none }
+  if offer.goods_cents(joint) >= joint.cost.shelf_cents { return :pack_size }
+  if offer.goods_cents(joint) >= joint.cost.goods_cents() { return :coupons }
   :delivery
 }

@@ -29,7 +29,7 @@ spec fn is_within_shares(received: [Int], weights: [Int], whole: Int, drop: Int)
 spec fn has_recorded(start: Ledger, ledger: Ledger, joint: JointId, received: [Int]) -> Bool {
   received.size == start.accounts.size and every id: LineId {
     if start.accounts.get(id) is some(account) and joint_id(id, account) == joint {
-      is_judged_alike(start, ledger, id)
+      is_judged_as_before(start, ledger, id)
         and 0
           <= received[position_of(start.accounts, id)]
           <= ledger.accounts[id].kept.refunded_cents
