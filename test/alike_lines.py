@@ -1,27 +1,21 @@
 #!/usr/bin/env python3
-"""Checks that a claim isn't slowed down by the number of lines that are alike to its own."""
+"""Checks that neither a claim nor a return reads the lines that are alike to its own."""
 import json
-import os
-import subprocess
+
+from batches import answers_to, long_order_batch, with_offers
 
 LINES = 100_000
 
+# Each run takes under a second, and far longer if each entry reads or updates all the other lines.
+TIMEOUT = 10
 
-def day(number):
-    return f"2027-01-{number + 1:02}T00:00:00Z"
+bulk = with_offers(long_order_batch(LINES, packs=1), min_packs=LINES)
+assert answers_to(bulk, TIMEOUT).count(b'"refund_cents":200,') == LINES
 
-
-lines = [dict(id=str(line), product="tea", category="food", pack_size=1, packs=1, price_cents=1000)
-         for line in range(LINES)]
-batch = dict(
-    policy=dict(window_days=14),
-    orders=[dict(id="A", buyer=dict(region="north"), placed_at=day(0), lines=lines)],
-    offers=[dict(id="bulk", product="tea", seller="rival", pack_size=1, price_cents=800,
-                 min_packs=LINES, delivery="free", starts_at=day(1),
-                 stock=[dict(at=day(0), packs=LINES)])],
-    claims=[dict(order="A", line=line["id"], at=day(5)) for line in lines])
-
-# This takes under a second, and far longer if each line or claim reads all the other lines.
-answers = subprocess.run([os.environ["PROGRAM"]], input=json.dumps(batch).encode(),
-                         stdout=subprocess.PIPE, check=True, timeout=10).stdout
-assert answers.count(b'"refund_cents":200,') == LINES
+batch = long_order_batch(LINES, packs=2)
+batch["claims"] = [entry for claim in batch["claims"]
+                   for entry in (dict(claim, return_packs=1), claim)]
+answers = [json.loads(answer) for answer in answers_to(batch, TIMEOUT).splitlines()]
+assert [answer["returned"]["refund_cents"] for answer in answers[0::2]] == [1000] * LINES
+assert [answer["decision"]["refund_cents"] for answer in answers[1::2]] == [200] * LINES
+assert answers[-1]["decision"]["best"]["packs"] == LINES
