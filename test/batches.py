@@ -3,6 +3,7 @@ import json
 import os
 import resource
 import subprocess
+import sys
 import tempfile
 from datetime import datetime, timedelta
 from functools import cache
@@ -103,6 +104,15 @@ class Run:
         before = children_seconds()
         self.answers = run_program(self.file.name)
         return children_seconds() - before
+
+    def megabytes(self):
+        """The most memory that the program held at once, on Linux."""
+        # A child's peak starts at its parent's, so a small new process has to start the program.
+        measure = ("import resource, subprocess, sys;"
+                   "subprocess.run(sys.argv[1:], stdout=subprocess.DEVNULL, check=True);"
+                   "print(resource.getrusage(resource.RUSAGE_CHILDREN).ru_maxrss)")
+        command = [sys.executable, "-c", measure, os.environ["PROGRAM"], self.file.name]
+        return int(subprocess.check_output(command, timeout=30)) // 1024
 
 
 def check_speed(what, long, short, times=2):
