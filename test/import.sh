@@ -1,5 +1,5 @@
 #!/bin/sh
-# Adds the library to a separate project, and runs README.md's example there.
+# Adds the library to a separate project, and runs README.md's example and one more caller there.
 set -eu
 
 library=$PWD
@@ -9,11 +9,16 @@ stet new "$scratch/shop" tool empty
 cd "$scratch/shop"
 stet add "$library" shop/price_drop
 
-sed -n '/^```stet$/,/^```$/p' "$library/README.md" | grep -v '^```' > src/example.stet
+sed -n '/^```stet$/,/^```$/p' "$library/README.md" | grep -v '^```' > src/main.stet
+refund=$(stet run src/main.stet)
+[ "$refund" = 650 ] || { echo "expected README.md's example to print 650, but got: $refund"; exit 1; }
+
 cat > src/main.stet <<'END'
 import json
-import shop/price_drop { Buyer, Charge, Line, Names, Offer, Order, StockHistory, StockLevel }
-import ./example
+import shop/price_drop {
+  Buyer, Charge, History, Ledger, Line, LineId, Names, Offer, Order, Policy, StockHistory,
+  StockLevel,
+}
 
 fn main() {
   now = Moment.from_seconds(1_798_761_600)
@@ -31,8 +36,12 @@ fn main() {
     stock: StockHistory([StockLevel { at: now, packs: 2 }]),
   }
 
-  received = json.decode_strict<Order>(json.encode(order))
-  Console.print("{example.refund_due(received, [offer], now)}")
+  var ledger = Ledger.new()
+  ledger.add_order(json.decode_strict<Order>(json.encode(order)))
+  line = LineId { order: "A", line: "1" }
+  ledger.record_refund(line, 150)
+  decision = ledger.settle(line, now, Policy { window_days: 14 }, History.new([offer]))
+  Console.print("{decision.refund_cents}")
 }
 END
 

@@ -2,7 +2,8 @@
 # Tests the output and exit codes of the built program, $PROGRAM.
 set -eu
 
-example=$PWD/examples/coffee.json
+project=$PWD
+example=$project/examples/coffee.json
 scratch=$(mktemp -d)
 trap 'rm -rf "$scratch"' EXIT
 cd "$scratch"
@@ -25,6 +26,15 @@ expect_text() {
 
 expect_exit 0 "$PROGRAM" "$example"
 expect_text out '"refund_cents":391,"already_refunded_cents":150,'
+
+# README.md shows its first example's input and output just as they are.
+readme_block() {
+  sed -n '/^```'"$1"'$/,/^```$/p' "$project/README.md" | grep -v '^```'
+}
+
+readme_block json | diff - "$project/examples/tea.json"
+expect_exit 0 "$PROGRAM" --pretty "$project/examples/tea.json"
+readme_block text | diff - out
 
 echo '{' > broken.json
 expect_exit 1 "$PROGRAM" < broken.json
