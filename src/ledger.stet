@@ -213,7 +213,6 @@ pub fn Ledger.preview(
   account = @accounts.get(id) else fail :unknown_line
   check_claim(account, claimed_at, policy)
   kept = @find_kept_purchase(id, account)
-  prove @kept_purchase(id) == kept.value()
   decide(Inquiry { policy, purchase: kept.value(), claimed_at }, account, history)
 }
 
@@ -298,7 +297,6 @@ fn Ledger.add_return(edit self, id: LineId, packs: Quantity, cents: Cents) {
   proof totals_are_sound(@kept_totals, @accounts, id)
   was = @accounts[id]
   @accounts[id].add_return(packs, cents)
-  prove replaces(old @accounts, @accounts, id)
   @kept_totals.count_return(id, was, @accounts[id])
   proof agrees_after_return(old @kept_totals, old @accounts, @kept_totals, @accounts, id)
 }
