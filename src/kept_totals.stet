@@ -49,7 +49,7 @@ internal fn KeptTotals.purchase_for(self, id: LineId, account: Account) -> KeptP
     units: account.kept_units(),
     order_units,
     cost: account.kept.cost,
-    joint: joint else never,
+    joint: joint else never,  // This line still has packs in it.
   })
 }
 

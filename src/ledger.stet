@@ -10,13 +10,13 @@ import ./figures {
 }
 import ./history { History }
 import ./joint { CostedLine, Goods, alike_to, are_alike, with_costs }
+import ./kept_totals {
+  KeptPurchase, KeptTotals, agrees_after_refund, agrees_after_return, all_kept_is_all_bought,
+  no_more_kept_than_bought, replaces, totals_are_sound, untouched_is_all_kept,
+}
 import ./orders { Cost, Line, Order, OrderError, Purchase, are_joined, units_of }
 import ./policy { Policy }
 import ./refusals { Refusal, check_claim, check_return, claim_refusal, return_refusal }
-import ./kept_totals {
-  KeptPurchase, KeptTotals, agrees_after_refund, agrees_after_return, all_kept_is_all_bought,
-  no_more_kept_than_bought, untouched_is_all_kept, replaces, totals_are_sound,
-}
 
 pub type Ledger {
   order_ids: Set<Text>,
